@@ -1,0 +1,23 @@
+# Notes
+
+## Open questions about the spec
+- **Where is the family's old Python module?** It wasn't supplied, so legacy/school_runs.py stands
+  in for it, written from the spec's one sentence. It estimates drives from map positions, and its
+  insertion knows the children's times and how many seats a car has, but not ride limits, kinds of
+  seat, approved drivers or siblings. If the real one turns up, only the glue, src/old_module.py,
+  has to be fitted to it.
+- **If one sibling can't be taken, should the others still go?** Here they don't: the command never
+  splits them by itself. It names them all, and says whose ride is the obstacle.
+- **Who is left out when not everyone fits?** The spec gives no priorities. The plan takes as many
+  children as it can, and then drives least, so a far school tends to lose to a near one.
+- **Is less driving worth a longer ride?** Here it is, up to the child's limit. Ride times only
+  decide between plans that drive equally far.
+
+## Rules that must always hold
+1. Each child is picked up before being dropped off, by one driver who is approved for that child.
+2. Each child has a suitable seat of their own for the whole ride.
+3. No ride is longer than that child's limit, counting every stop and wait on the way.
+4. Siblings who travel together are never split up.
+5. The times can be kept: nobody is fetched before they're ready, left at a closed gate or late, no
+   drive is given less time than it takes, and no adult or car is on two runs.
+6. No child is forgotten: each has a ride, or is named as not having one.
