@@ -1,0 +1,70 @@
+const family: [u8] = embed "../examples/family.json"
+
+// What's said of the example once `before` has been changed to `after`.
+fn mistake(before: Str, after: Str) -> Text {
+  _ = read(family.replace(before, after)) catch e { return e.message }
+  "accepted"
+}
+
+test "names become positions, and times become minutes" {
+  house = read(family)
+  expect house.children[0] == Child {
+    name: "Mia",
+    from: 0,
+    to: 1,
+    ready_at: 465,
+    gate_opens: 515,
+    due_by: 530,
+    ride_limit: 25,
+    seat_kind: "booster",
+    drivers: [1],
+    party: 0,
+  }
+
+  expect house.children.map(child => child.party) == [0, 0, 2, 3, 4]
+  expect house.adults[1] == Adult { name: "Ruth", cars: [1, 0], free_from: 435, back_by: 570 }
+  expect house.cars[0].seats[3] == Seat { name: "rear right", fits: ["booster", "belt"] }
+  expect house.timed_drives == [TimedDrive { from: 0, to: 3, minutes: 15 }]
+  expect house.stop_minutes == 2
+}
+
+test "capitals and spaces around a name don't matter" {
+  retyped = family.replace(`["Ruth"]`, `[" ruth"]`).replace(`: "booster"`, `: "Booster "`)
+  expect read(retyped).children == read(family).children
+}
+
+test "a name has to mean exactly one thing" {
+  expect mistake(`["Ruth"]`, `["Ruht"]`) == "Mia: no adult is named Ruht"
+  expect mistake(`"to": "Northgate High"`, `"to": "High"`) == "Kai: no place is named High"
+  expect mistake(`["the estate",`, `["van",`) == "Dan: no car is named van"
+  expect mistake(`"Kai"`, `"MIA"`) == "more than one child is named MIA"
+  expect mistake("rear middle", "front") == "more than one seat in the estate is named front"
+  expect mistake(`"Leo"]]`, `"Lea"]]`) == "travel_together: no child is named Lea"
+  expect mistake(`"Leo"]]`, `"Leo"], ["Kai", "Leo"]]`) == "travel_together: Leo is in two groups"
+  expect mistake(`"Kai"`, each(`" "`, `"K\nai"`)).contains("must be one line of text")
+}
+
+test "times and drives have to make sense" {
+  expect mistake("08:25", "8.25") == "Kai: due_by must be a time such as 08:30"
+  expect mistake("08:25", "07:59") == "Kai: due_by is before gate_opens"
+  expect mistake("09:30", "07:00") == "Dan: back_by is before free_from"
+  expect mistake(`"to": "Northgate High"`, `"to": "Home"`)
+    == "Kai: the ride starts and ends at Home"
+  expect mistake(`"Home", "to"`, `"Riverside Academy", "to"`).ends_with("goes nowhere")
+  expect mistake(`15}`, `15}, {"from": "home", "to": "Riverside Academy", "minutes": 9}`)
+    == "the drive from home to Riverside Academy is timed twice"
+}
+
+test "a field that's misspelled, missing or out of range is named" {
+  expect mistake("travel_together", "travel_togther").contains("travel_togther")
+  expect mistake(`, "drivers": ["Ruth"]`, "").contains("children[0].drivers")
+  expect mistake(`minutes": 25`, `minutes": 0`).contains("children[0].ride_limit_minutes")
+  expect mistake("52.600", "152.6").contains("places[0].latitude")
+}
+
+test "a damaged file is read or refused, and never panics" (position: u16, new_byte: u8?) {
+  var source = copy family
+  at = Int(position) % source.size
+  if new_byte is some(byte) { source[at] = byte } else { source.truncate(at) }
+  _ = read(source) catch _ { return }
+}
