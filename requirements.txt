@@ -1,0 +1,1 @@
+# files: legacy/school_runs.py

@@ -1,0 +1,28 @@
+// A household with its drives timed, which is all that a plan is made from.
+import ./household { Household }
+import ./old_module { DriveMinutes, OldModule }
+
+pub data Morning { house: Household, drives: List<List<DriveMinutes>> }
+
+pub data NotTimed { why: Text }
+
+// Has the old module time the drives.
+pub fn Morning.timed(take house: Household) -> Morning {
+  drives = OldModule.time_drives(house) catch e { fail NotTimed { why: e.message } }
+  count = house.places.size
+  if drives.size != count or drives.any(row => row.size != count) {
+    fail NotTimed { why: "it didn't give one time for each drive" }
+  }
+
+  Morning { house, drives }
+}
+
+// The minutes spent driving from one place to another.
+pub fn Morning.drive(self, from: Size, to: Size) -> DriveMinutes {
+  if from == to { 0 } else { @drives[from][to] }
+}
+
+// The least time between stopping at one place and stopping at another.
+pub fn Morning.gap(self, from: Size, to: Size) -> Int {
+  if from == to { 0 } else { @house.stop_minutes + @drives[from][to] }
+}
