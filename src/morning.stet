@@ -3,6 +3,7 @@ import ./household { Household }
 import ./old_module { DriveMinutes, OldModule }
 
 pub data Morning { house: Household, drives: List<List<DriveMinutes>> }
+  where drives.size == house.places.size and every row in drives { row.size == drives.size }
 
 pub data NotTimed { why: Text }
 

@@ -1,0 +1,216 @@
+// A plan that keeps the rules in NOTES.md. The search only proposes one, and `Plan.checked` is the
+// one way to make it a Plan, so nothing here depends on the search being right.
+//
+// Each rule is written twice on purpose: as a spec that the claims use, and as the check that runs.
+import ./clock { Minute }
+import ./morning { Morning }
+
+pub data Stop { place: Size, time: Minute }
+pub data Run { adult: Size, car: Size, stops: List<Stop> }
+
+// `on` and `off` are positions in the run's stops. A ride has one run and one seat, so a child
+// can't change driver or seat on the way.
+pub data Ride { run: Size, seat: Size, on: Size, off: Size }
+
+// `rides` has an entry for each child, which is none if the ride wasn't arranged.
+pub data Proposal { runs: List<Run>, rides: List<Ride?> }
+
+pub type Plan {
+  pub readonly morning: Morning,
+  pub readonly runs: List<Run>,
+  pub readonly rides: List<Ride?>,
+}
+  claim keeps_the_rules(@morning, @runs, @rides)
+
+spec fn keeps_the_rules(morning: Morning, runs: [Run], rides: [Ride?]) -> Bool {
+  rides.size == morning.house.children.size
+    and every run in runs { can_be_driven(morning, run) }
+    and every a in 0..runs.size {
+      every b in 0..a {
+        runs[a].adult != runs[b].adult and runs[a].car != runs[b].car
+      }
+    }
+    and every child in 0..rides.size {
+      if rides[child] is some(ride) { is_safe(morning, runs, child, ride) }
+    }
+    and every a in 0..rides.size {
+      every b in 0..rides.size {
+        if a != b {
+          have_own_seats(rides[a], rides[b])
+            and if morning.house.children[a].party == morning.house.children[b].party {
+              are_together(runs, rides[a], rides[b])
+            }
+        }
+      }
+    }
+}
+
+// The adult may drive the car, leaves home and is back within their hours, and has time for each
+// drive.
+spec fn can_be_driven(morning: Morning, run: Run) -> Bool {
+  house = morning.house
+  stops = run.stops
+  run.adult < house.adults.size
+    and run.car < house.cars.size
+    and house.adults[run.adult].cars.has(run.car)
+    and stops.size > 0
+    and stops[0].place == house.home
+    and stops[0].time >= house.adults[run.adult].free_from
+    and stops[stops.size - 1].place == house.home
+    and stops[stops.size - 1].time <= house.adults[run.adult].back_by
+    and every stop in stops { stop.place < house.places.size }
+    and every at in 1..stops.size {
+      from = stops[at - 1].place
+      to = stops[at].place
+      stops[at].time - stops[at - 1].time
+        >= if from == to { 0 } else { house.stop_minutes + morning.drives[from][to] }
+    }
+}
+
+spec fn is_safe(morning: Morning, runs: [Run], who: Int, ride: Ride) -> Bool {
+  child = morning.house.children.get(who) else return false
+  run = runs.get(ride.run) else return false
+  car = morning.house.cars.get(run.car) else return false
+  seat = car.seats.get(ride.seat) else return false
+  pickup = run.stops.get(ride.on) else return false
+  drop_off = run.stops.get(ride.off) else return false
+
+  ride.on < ride.off
+    and pickup.place == child.from
+    and drop_off.place == child.to
+    and child.drivers.has(run.adult)
+    and seat.fits.has(child.seat_kind)
+    and drop_off.time - pickup.time <= child.ride_limit
+    and pickup.time >= child.ready_at
+    and child.gate_opens <= drop_off.time <= child.due_by
+}
+
+spec fn have_own_seats(first: Ride?, second: Ride?) -> Bool {
+  a = first else return true
+  b = second else return true
+  if a.run == b.run and a.seat == b.seat { a.off <= b.on or b.off <= a.on } else { true }
+}
+
+// Both go or neither does. They share a run, and the first is in the car before the second leaves
+// it. If they get in or out at the same place, the car goes nowhere in between.
+spec fn are_together(runs: [Run], first: Ride?, second: Ride?) -> Bool {
+  a = first else return second is none
+  b = second else return false
+  run = runs.get(a.run) else return false
+  a.run == b.run
+    and a.on < b.off
+    and never_leaves(run.stops, a.on, b.on)
+    and never_leaves(run.stops, a.off, b.off)
+}
+
+spec fn never_leaves(stops: [Stop], first: Int, last: Int) -> Bool {
+  0 <= first < stops.size
+    and 0 <= last < stops.size
+    and if stops[first].place == stops[last].place {
+      every at in first..last { stops[at].place == stops[first].place }
+    }
+}
+
+// Returns none if the proposal breaks a rule.
+pub fn Plan.checked(morning: Morning, proposal: Proposal) -> Plan? {
+  claim (result is not none) == keeps_the_rules(morning, proposal.runs, proposal.rides)
+  claim if result is some(plan) {
+    identical(plan.morning, morning) and plan.runs == proposal.runs and plan.rides == proposal.rides
+  }
+
+  runs = proposal.runs
+  rides = proposal.rides
+  children = morning.house.children
+  if rides.size != children.size { return none }
+
+  for at, run in runs {
+    if not check_run(morning, run) { return none }
+    if runs[..at].any(other => other.adult == run.adult or other.car == run.car) { return none }
+  }
+
+  for who, entry in rides {
+    if entry is some(ride) and not check_ride(morning, runs, who, ride) { return none }
+  }
+
+  for a in 0..rides.size {
+    for b in 0..rides.size {
+      if a == b { continue }
+      if share_a_seat(rides[a], rides[b]) { return none }
+      if children[a].party == children[b].party and are_split(runs, rides[a], rides[b]) {
+        return none
+      }
+    }
+  }
+
+  Plan { morning, runs, rides }
+}
+
+fn check_run(morning: Morning, run: Run) -> Bool {
+  claim result == can_be_driven(morning, run)
+
+  house = morning.house
+  adult = house.adults.get(run.adult) else return false
+  start = run.stops.first() else return false
+  end = run.stops.last() else return false
+  if run.car >= house.cars.size or not adult.cars.has(run.car) { return false }
+  if start.place != house.home or start.time < adult.free_from { return false }
+  if end.place != house.home or end.time > adult.back_by { return false }
+  if run.stops.any(stop => stop.place >= house.places.size) { return false }
+
+  for at in 1..run.stops.size {
+    previous = run.stops[at - 1]
+    stop = run.stops[at]
+    if previous.time + morning.gap(previous.place, stop.place) > stop.time { return false }
+  }
+
+  true
+}
+
+fn check_ride(morning: Morning, runs: [Run], who: Size, ride: Ride) -> Bool {
+  claim result == is_safe(morning, runs, who, ride)
+
+  child = morning.house.children.get(who) else return false
+  run = runs.get(ride.run) else return false
+  if not child.drivers.has(run.adult) { return false }
+
+  car = morning.house.cars.get(run.car) else return false
+  seat = car.seats.get(ride.seat) else return false
+  if not seat.fits.has(child.seat_kind) { return false }
+
+  if ride.on >= ride.off or ride.off >= run.stops.size { return false }
+  pickup = run.stops[ride.on]
+  drop_off = run.stops[ride.off]
+  if pickup.place != child.from or drop_off.place != child.to { return false }
+  if pickup.time < child.ready_at { return false }
+  if drop_off.time < child.gate_opens or drop_off.time > child.due_by { return false }
+  drop_off.time <= pickup.time + child.ride_limit
+}
+
+fn share_a_seat(first: Ride?, second: Ride?) -> Bool {
+  claim result == not have_own_seats(first, second)
+
+  (some(a), some(b)) = (first, second) else return false
+  a.run == b.run and a.seat == b.seat and a.on < b.off and b.on < a.off
+}
+
+fn are_split(runs: [Run], first: Ride?, second: Ride?) -> Bool {
+  claim result == not are_together(runs, first, second)
+
+  if first is none and second is none { return false }
+  (some(a), some(b)) = (first, second) else return true
+  run = runs.get(a.run) else return true
+  a.run != b.run
+    or b.off <= a.on
+    or leaves_between(run.stops, a.on, b.on)
+    or leaves_between(run.stops, a.off, b.off)
+}
+
+fn leaves_between(stops: [Stop], first: Size, last: Size) -> Bool {
+  claim result == not never_leaves(stops, first, last)
+
+  if first >= stops.size or last >= stops.size { return true }
+  place = stops[first].place
+  first < last
+    and stops[last].place == place
+    and stops[first..last].any(stop => stop.place != place)
+}

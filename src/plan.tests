@@ -1,0 +1,87 @@
+import ./samples { along_a_road, at, child }
+
+// Mia and Leo are siblings, at schools 1 and 2.
+fn siblings() -> Morning {
+  var morning = along_a_road([child("Mia", 1), child("Leo", 2)])
+  morning.house.children[1].party = 0
+  morning
+}
+
+// Ann drives the van to these places, with no time to spare.
+fn run_through(places: [Size]) -> Run {
+  var stops: List<Stop> = [Stop { place: 0, time: at(7, 48) }]
+  for place in places {
+    last = stops[stops.size - 1]
+    stops.push(Stop { place, time: last.time + siblings().gap(last.place, place) })
+  }
+
+  Run { adult: 0, car: 0, stops }
+}
+
+fn ride(seat: Size, on: Size, off: Size) -> Ride? { Ride { run: 0, seat, on, off } }
+
+fn sound() -> Proposal {
+  Proposal { runs: [run_through([1, 2, 0])], rides: [ride(0, 0, 1), ride(1, 0, 2)] }
+}
+
+fn passes(change: fn(edit Morning, edit Proposal)) -> Bool {
+  var morning = siblings(), proposal = sound()
+  change(edit morning, edit proposal)
+  Plan.checked(morning, proposal) is not none
+}
+
+test "a sound plan passes, even at each limit" {
+  expect passes((m, _) => {
+    m.house.children[1].ride_limit = 24
+    m.house.children[1].ready_at = at(7, 48)
+    m.house.children[0].due_by = at(8, 0)
+    m.house.adults[0].back_by = at(8, 34)
+  })
+}
+
+test "a child's own rules are each enforced" {
+  expect not passes((m, _) => m.house.children[1].ride_limit = 23)
+  expect not passes((m, _) => m.house.children[1].drivers = [1])
+  expect not passes((m, _) => m.house.children[1].seat_kind = "booster")
+  expect not passes((m, _) => m.house.children[1].ready_at = at(7, 49))
+  expect not passes((m, _) => m.house.children[1].gate_opens = at(8, 13))
+  expect not passes((m, _) => m.house.children[1].due_by = at(8, 11))
+  expect not passes((m, _) => m.house.children[1].to = 3)
+  expect not passes((_, p) => p.rides[1] = ride(1, 3, 2))
+  expect not passes((_, p) => p.rides.truncate(1))
+}
+
+test "a seat holds one child at a time" {
+  expect not passes((_, p) => p.rides[1] = ride(0, 0, 2))
+  expect not passes((_, p) => p.rides[1] = ride(3, 0, 2))
+  expect passes((m, p) => {
+    m.house.children[1].party = 1
+    p = Proposal { runs: [run_through([1, 0, 2, 0])], rides: [ride(0, 0, 1), ride(0, 2, 3)] }
+  })
+}
+
+test "a run has to be one that its adult can drive" {
+  expect not passes((_, p) => p.runs[0].stops[2].time -= 1)
+  expect not passes((_, p) => p.runs[0].stops.truncate(3))
+  expect not passes((m, _) => m.house.adults[0].cars = [1])
+  expect not passes((m, _) => m.house.adults[0].free_from = at(7, 49))
+  expect not passes((m, _) => m.house.adults[0].back_by = at(8, 33))
+  expect not passes((_, p) => p.runs.push(Run { ..p.runs[0], car: 1 }))
+  expect not passes((_, p) => p.runs.push(Run { ..p.runs[0], adult: 1 }))
+}
+
+test "siblings can't be split, by car, by trip or by leaving one behind" {
+  expect not passes((_, p) => p.rides[1] = none)
+  expect passes((_, p) => p.rides = [none, none])
+  expect not passes((_, p) => {
+    p.runs.push(Run { ..p.runs[0], adult: 1, car: 1 })
+    p.rides[1] = Ride { run: 1, seat: 0, on: 0, off: 2 }
+  })
+
+  // The car comes back for Leo, with or without Mia still in it.
+  expect not passes((m, p) => {
+    m.house.children[0].ride_limit = 90
+    rides: List<Ride?> = [ride(0, 0, each(1, 3)), ride(1, 2, 4)]
+    p = Proposal { runs: [run_through([1, 0, 1, 2, 0])], rides }
+  })
+}

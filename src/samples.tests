@@ -1,0 +1,54 @@
+// Mornings for tests, made without Python. Their places lie along one road, with home at 0.
+import ./household { Adult, Car, Child, Household, Place, Seat }
+import ./morning { Morning }
+
+pub fn at(hour: Int, minute: Int) -> Int { hour * 60 + minute }
+
+// A car with a seat for each entry, such as "booster belt" for a seat that serves as either.
+pub fn car(name: Str, seats: [Str]) -> Car {
+  var made = List<Seat>()
+  for number, kinds in seats {
+    made.push(Seat { name: "seat {number}", fits: kinds.words().map(kind => "{kind}") })
+  }
+
+  Car { name, seats: made }
+}
+
+// A child who is easy to please, whose party is set by `along_a_road`.
+pub fn child(name: Str, to: Size) -> Child {
+  Child {
+    name,
+    from: 0,
+    to,
+    ready_at: at(7, 0),
+    gate_opens: at(8, 0),
+    due_by: at(9, 0),
+    ride_limit: 60,
+    seat_kind: "belt",
+    drivers: [0, 1],
+    party: 0,
+  }
+}
+
+// Place n is 10 * n minutes from home, and a stop takes 2. Ann and Bob may drive either car.
+pub fn along_a_road(children: [Child]) -> Morning {
+  var alone = copy children
+  for number in 0..alone.size { alone[number].party = number }
+
+  house = Household {
+    places: List.filled_by(5, n => {
+      Place { name: if n == 0 { "Home" } else { "School {n}" }, latitude: 0.0, longitude: 0.0 }
+    }),
+    home: 0,
+    timed_drives: [],
+    stop_minutes: 2,
+    cars: [car("the van", ["booster belt", "belt", "toddler"]), car("the mini", ["belt", "belt"])],
+    adults: [
+      Adult { name: "Ann", cars: [0, 1], free_from: at(7, 0), back_by: at(10, 0) },
+      Adult { name: "Bob", cars: [1, 0], free_from: at(7, 0), back_by: at(10, 0) },
+    ],
+    children: alone,
+  }
+
+  Morning { house, drives: List.filled_by(5, a => List.filled_by(5, b => 10 * (a - b).abs())) }
+}
