@@ -214,3 +214,40 @@ fn leaves_between(stops: [Stop], first: Size, last: Size) -> Bool {
     and stops[last].place == place
     and stops[first..last].any(stop => stop.place != place)
 }
+
+// The rules above speak of positions in a run. These say what a family would see on the clock.
+
+// Says that the child is being driven in this car at this time.
+spec fn is_in_car(plan: Plan, who: Int, car: Int, time: Int) -> Bool {
+  some(some(ride)) = plan.rides.get(who) else return false
+  run = plan.runs.get(ride.run) else return false
+  pickup = run.stops.get(ride.on) else return false
+  drop_off = run.stops.get(ride.off) else return false
+  run.car == car and pickup.time < time < drop_off.time
+}
+
+pub proof fn nobody_arrives_before_leaving(plan: Plan, who: Size, ride: Ride) {
+  require who < plan.rides.size, plan.rides[who] == ride
+  claim plan.runs[ride.run].stops[ride.on].time <= plan.runs[ride.run].stops[ride.off].time
+
+  time_goes_forward(plan.morning, plan.runs[ride.run], ride.on, ride.off)
+}
+
+pub proof fn nobody_sits_on_a_lap(plan: Plan, a: Size, b: Size, car: Size, time: Int) {
+  require a != b, is_in_car(plan, a, car, time), is_in_car(plan, b, car, time)
+  claim plan.rides[a]?.seat != plan.rides[b]?.seat
+
+  if plan.rides[a] is some(first) and plan.rides[b] is some(second) {
+    prove first.run == second.run
+    run = plan.runs[first.run]
+    if first.off <= second.on { time_goes_forward(plan.morning, run, first.off, second.on) }
+    if second.off <= first.on { time_goes_forward(plan.morning, run, second.off, first.on) }
+  }
+}
+
+proof fn time_goes_forward(morning: Morning, run: Run, first: Int, last: Int) {
+  require can_be_driven(morning, run), 0 <= first <= last < run.stops.size
+  claim run.stops[first].time <= run.stops[last].time
+
+  if first < last { time_goes_forward(morning, run, first, last - 1) }
+}
