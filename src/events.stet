@@ -1,0 +1,32 @@
+// A run as the search sees it: the order in which children get in and out, with no times yet.
+// In every list of events, a child gets in once and then gets out once.
+import ./household { Household }
+import ./morning { Morning }
+
+pub type Action = pick_up | drop_off
+pub data Event { child: Size, action: Action }
+
+pub fn Event.place(self, house: Household) -> Size {
+  match @action {
+    :pick_up => house.children[@child].from
+    :drop_off => house.children[@child].to
+  }
+}
+
+// Returns where the child who gets out at this position got in.
+pub fn pickup_of(events: [Event], drop_off: Size) -> Size {
+  events[..drop_off].find_last_where(event => event.child == events[drop_off].child)
+    else panic("a child is picked up before being dropped off")
+}
+
+// The minutes spent driving, from home and back again.
+pub fn driving(morning: Morning, events: [Event]) -> Int {
+  var total = 0, here = morning.house.home
+  for event in events {
+    next = event.place(morning.house)
+    total += morning.drive(here, next)
+    here = next
+  }
+
+  total + morning.drive(here, morning.house.home)
+}

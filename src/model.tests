@@ -1,0 +1,57 @@
+// Slow, obvious answers, written from the rules in NOTES.md. They call nothing of the planner's.
+import ./events { Event }
+import ./morning { Morning }
+
+fn place_of(morning: Morning, event: Event) -> Size {
+  child = morning.house.children[event.child]
+  if event.action is :pick_up { child.from } else { child.to }
+}
+
+// Says that moment `later` is at most `most` minutes after moment `earlier`.
+pub data Bound { earlier: Size, later: Size, most: Int }
+
+// Every rule about time. The moments are the events, then leaving home, getting back and midnight.
+pub fn bounds(morning: Morning, adult: Size, order: [Event]) -> List<Bound> {
+  house = morning.house
+  (leave, back, midnight) = (order.size, order.size + 1, order.size + 2)
+  var all: List<Bound> = [
+    Bound { earlier: leave, later: midnight, most: -house.adults[adult].free_from },
+    Bound { earlier: midnight, later: back, most: house.adults[adult].back_by },
+  ]
+
+  var path: List<(Size, Size)> = [(leave, house.home)]
+  for at, event in order {
+    path.push((at, place_of(morning, event)))
+    child = house.children[event.child]
+    if event.action is :pick_up {
+      all.push(Bound { earlier: at, later: midnight, most: -child.ready_at })
+      off = order.find(Event { ..event, action: :drop_off }) else panic("no drop-off")
+      all.push(Bound { earlier: at, later: off, most: child.ride_limit })
+    } else {
+      all.push(Bound { earlier: at, later: midnight, most: -child.gate_opens })
+      all.push(Bound { earlier: midnight, later: at, most: child.due_by })
+    }
+  }
+
+  path.push((back, house.home))
+  for step in 1..path.size {
+    ((before, from), (after, to)) = (path[step - 1], path[step])
+    needed = if from == to { 0 } else { house.stop_minutes + morning.drives[from][to] }
+    all.push(Bound { earlier: after, later: before, most: -needed })
+  }
+
+  all
+}
+
+// By Bellman and Ford: the bounds can all be met unless they go on tightening for ever.
+pub fn can_be_timed(morning: Morning, adult: Size, order: [Event]) -> Bool {
+  all = bounds(morning, adult, order)
+  var moments = List.filled(order.size + 3, 0)
+  for _ in 0..moments.size {
+    for b in all {
+      moments[b.later] = min(moments[b.later], moments[b.earlier] + b.most)
+    }
+  }
+
+  all.all(b => moments[b.later] - moments[b.earlier] <= b.most)
+}

@@ -1,0 +1,108 @@
+// Puts times to a run's events.
+//
+// Driving off at the first chance can break a ride limit, by leaving a child waiting in the car at
+// a closed gate, when a later start would have kept it. So pickups are put off as far as needed.
+import ./events { Event }
+import ./household { Adult }
+import ./morning { Morning }
+
+// An event happens from `earliest` to `latest`, and at least `gap` after the one before.
+data Slot { earliest: Int, latest: Int, gap: Int }
+
+// A ride, by the positions of its two events.
+data Span { on: Size, off: Size, limit: Int }
+
+// Returns a time for each event, or none if no times keep the rules.
+//
+// Each trip, from an empty car to an empty car, ends as early as it can, which leaves room for
+// traffic. Within that, children are picked up as late and dropped off as early as they can be.
+pub fn times(morning: Morning, adult: Adult, order: [Event]) -> List<Int>? {
+  var slots = try slots_for(morning, adult, order)
+  spans = try spans_for(morning, order, slots)
+  earliest = try earliest_times(slots, spans)
+
+  var aboard = 0
+  for at, event in order {
+    aboard += if event.action is :pick_up { 1 } else { -1 }
+    if aboard == 0 { slots[at].latest = earliest[at] }
+  }
+
+  latest = latest_times(slots, spans)
+  for at, event in order {
+    if event.action is :pick_up { slots[at].earliest = latest[at] }
+  }
+
+  earliest_times(slots, spans) else panic("the latest times still fit")
+}
+
+// Returns none if someone would be late even with no limits on rides.
+fn slots_for(morning: Morning, adult: Adult, order: [Event]) -> List<Slot>? {
+  house = morning.house
+  var slots = List<Slot>(), here = house.home, now: Int = adult.free_from
+  slots.reserve(order.size)
+  for at, event in order {
+    child = house.children[event.child]
+    place = event.place(house)
+    gap = morning.gap(here, place)
+    var slot = match event.action {
+      :pick_up => Slot { earliest: child.ready_at, latest: child.due_by, gap }
+      :drop_off => Slot { earliest: child.gate_opens, latest: child.due_by, gap }
+    }
+
+    slot.earliest = max(slot.earliest, now + gap)
+    if at == order.size - 1 {
+      slot.latest = min(slot.latest, adult.back_by - morning.gap(place, house.home))
+    }
+
+    if slot.earliest > slot.latest { return none }
+    slots.push(slot)
+    (here, now) = (place, slot.earliest)
+  }
+
+  slots
+}
+
+// Returns none if a ride would be too long even with no waiting.
+fn spans_for(morning: Morning, order: [Event], slots: [Slot]) -> List<Span>? {
+  var spans = List<Span>()
+  for off, event in order {
+    if event.action is :pick_up { continue }
+    on = events.pickup_of(order, off)
+    limit = morning.house.children[event.child].ride_limit
+    if slots[on + 1..off + 1].sum(slot => slot.gap) > limit { return none }
+    spans.push(Span { on, off, limit })
+  }
+
+  spans
+}
+
+// A time only moves later when it has to, so if one passes its `latest`, no times fit at all.
+fn earliest_times(slots: [Slot], spans: [Span]) -> List<Int>? {
+  var found = slots.map(slot => slot.earliest)
+  loop {
+    for at, slot in slots {
+      if at > 0 { found[at] = max(found[at], found[at - 1] + slot.gap) }
+      if found[at] > slot.latest { return none }
+    }
+
+    if spans.all(span => found[span.off] - found[span.on] <= span.limit) { return found }
+    for span in spans {
+      found[span.on] = max(found[span.on], found[span.off] - span.limit)
+    }
+  }
+}
+
+// The mirror image of `earliest_times`, for slots that are known to fit.
+fn latest_times(slots: [Slot], spans: [Span]) -> List<Int> {
+  var found = slots.map(slot => slot.latest)
+  loop {
+    for at in reverse 1..slots.size {
+      found[at - 1] = min(found[at - 1], found[at] - slots[at].gap)
+    }
+
+    if spans.all(span => found[span.off] - found[span.on] <= span.limit) { return found }
+    for span in spans {
+      found[span.off] = min(found[span.off], found[span.on] + span.limit)
+    }
+  }
+}
