@@ -55,3 +55,37 @@ pub fn can_be_timed(morning: Morning, adult: Size, order: [Event]) -> Bool {
 
   all.all(b => moments[b.later] - moments[b.earlier] <= b.most)
 }
+
+// Says whether these seats, one for each child, suit them and are never shared.
+pub fn is_seated(morning: Morning, car: Size, order: [Event], seat_of: [Size]) -> Bool {
+  house = morning.house
+  var taken = List<Size>()
+  for event in order {
+    seat = seat_of[event.child]
+    if event.action is :drop_off {
+      taken.retain(other => other != seat)
+      continue
+    }
+
+    if taken.has(seat) { return false }
+    if not house.cars[car].seats[seat].fits.has(house.children[event.child].seat_kind) {
+      return false
+    }
+
+    taken.push(seat)
+  }
+
+  true
+}
+
+pub fn can_be_seated(morning: Morning, car: Size, order: [Event]) -> Bool {
+  seat_count = morning.house.cars[car].seats.size
+  child_count = morning.house.children.size
+  for code in 0..seat_count.pow(child_count) {
+    seat_of: List<Size> =
+      List.filled_by(child_count, who => code / seat_count.pow(who) % seat_count)
+    if is_seated(morning, car, order, seat_of) { return true }
+  }
+
+  false
+}
