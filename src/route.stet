@@ -1,0 +1,139 @@
+// One adult's run while it's being planned, and the ways to add children to it or take them off.
+import ./events { Event }
+import ./morning { Morning }
+import ./seating
+import ./timetable
+
+pub data Crew { adult: Size, car: Size }
+
+// Minutes of driving and of children's riding. Driving is compared first.
+pub data Cost { driving: Int, riding: Int }
+pub Cost is Ordered
+
+// `times` and `seats` have an entry for each event.
+pub type Route {
+  pub readonly crew: Crew,
+  pub readonly order: List<Event> = [],
+  pub readonly times: List<Int> = [],
+  pub readonly seats: List<Size> = [],
+  pub readonly cost: Cost = Cost { driving: 0, riding: 0 },
+}
+
+// Siblings are added one at a time, and the best place for one may leave none for the next. So this
+// many of the best routes are carried from each to the next.
+const routes_kept = 6
+
+pub fn Route.empty(crew: Crew) -> Route { Route { crew } }
+
+// Returns none if the events can't be timed or seated, or split siblings.
+fn Route.of(morning: Morning, crew: Crew, order: [Event]) -> Route? {
+  house = morning.house
+  times = try timetable.times(morning, house.adults[crew.adult], order)
+  if not events.keeps_siblings_together(house, order) { return none }
+  seats = try seating.seats(house, house.cars[crew.car], order)
+
+  var riding = 0
+  for at, event in order {
+    riding += if event.action is :drop_off { times[at] } else { -times[at] }
+  }
+
+  Route {
+    crew,
+    order,
+    times,
+    seats,
+    cost: Cost { driving: events.driving(morning, order), riding },
+  }
+}
+
+// Returns none in the rare case that the rest no longer fit, because a drive that the family timed
+// is slower than the way round by a stop that's now gone.
+pub fn Route.without(self, morning: Morning, children: [Size]) -> Route? {
+  rest = @order.filter(event => not children.has(event.child))
+  if rest.size == @order.size { self } else { Route.of(morning, @crew, rest) }
+}
+
+// Returns the cheapest route that it finds with all of these children added. It passes over a
+// position whenever `overlook` returns true, which lets a search try second bests.
+pub fn Route.with_party(self, morning: Morning, party: [Size], overlook: fn() -> Bool) -> Route? {
+  if not party.all(child => can_take(morning, @crew, child)) { return none }
+
+  var best: List<Route> = [self]
+  for at, child in party {
+    wanted = if at == party.size - 1 { 1 } else { routes_kept }
+    var next = List<Route>()
+    for route in best {
+      next.append(route.with_child(morning, child, wanted, overlook))
+    }
+
+    next.sort_by(route => route.cost)
+    next.truncate(wanted)
+    best = next
+  }
+
+  best.pop()
+}
+
+pub fn can_take(morning: Morning, crew: Crew, who: Size) -> Bool {
+  child = morning.house.children[who]
+  child.drivers.has(crew.adult)
+    and morning.house.cars[crew.car].seats.any(seat => seat.fits.has(child.seat_kind))
+}
+
+// Returns the `wanted` routes that drive least, if there are so many, and any that tie with them.
+fn Route.with_child(
+  self,
+  morning: Morning,
+  child: Size,
+  wanted: Size,
+  overlook: fn() -> Bool,
+) -> List<Route> {
+  var found = List<Route>(), order = List<Event>(), last_added = 0
+  for opening in @openings(morning, child) {
+    if found.size >= wanted and opening.added > last_added { break }
+    if overlook() { continue }
+
+    order.clear()
+    order.extend(@order)
+    order.insert(opening.off, Event { child, action: :drop_off })
+    order.insert(opening.on, Event { child, action: :pick_up })
+    found.push(Route.of(morning, @crew, order) else continue)
+    last_added = opening.added
+  }
+
+  found
+}
+
+// A child could get in before event `on` and out before event `off`, for `added` minutes' driving.
+data Opening { on: Size, off: Size, added: Int }
+
+// Lists the openings by the driving that they add, without those that are plainly over the limit.
+fn Route.openings(self, morning: Morning, who: Size) -> List<Opening> {
+  house = morning.house
+  child = house.children[who]
+
+  // Event n is at places[n + 1].
+  places = [house.home] + @order.map(event => event.place(house)) + [house.home]
+  var found = List<Opening>()
+  for on in 0..=@order.size {
+    to_pick_up = detour(morning, places[on], child.from, places[on + 1])
+    var here = child.from, ride = 0
+    for off in on..=@order.size {
+      next = places[off + 1]
+      if ride + morning.gap(here, child.to) <= child.ride_limit {
+        found.push(Opening { on, off, added: to_pick_up + detour(morning, here, child.to, next) })
+      }
+
+      ride += morning.gap(here, next)
+      here = next
+      if ride > child.ride_limit { break }
+    }
+  }
+
+  found.sort_by(opening => opening.added)
+  found
+}
+
+fn detour(morning: Morning, from: Size, by_way_of: Size, to: Size) -> Int {
+  morning.drive(from, by_way_of) + morning.drive(by_way_of, to) - morning.drive(from, to)
+}

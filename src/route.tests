@@ -1,0 +1,61 @@
+import ./household { Child }
+import ./samples { along_a_road, child, order }
+
+const van = Crew { adult: 0, car: 0 }
+
+fn adding(morning: Morning, parties: [List<Size>]) -> Route? {
+  var route = Route.empty(van)
+  for party in parties { route = try route.with_party(morning, party, () => false) }
+  route
+}
+
+fn as_siblings(children: [Child]) -> Morning {
+  var morning = along_a_road(children)
+  for edit sibling in morning.house.children { sibling.party = 0 }
+  morning
+}
+
+test "a school on the way adds no driving, and is visited on the way out" {
+  route = adding(along_a_road([child("Leo", 2), child("Mia", 1)]), [[0], [1]]) else panic("fits")
+  expect route.cost == Cost { driving: 40, riding: 12 + 24 }
+  expect route.order[2..] == order("ba")
+}
+
+test "a tight limit sends the car to the far school first" {
+  morning = along_a_road([Child { ..child("Leo", 2), ride_limit: 23 }, child("Mia", 1)])
+  expect adding(morning, [[0], [1]])?.cost == Cost { driving: 40, riding: 22 + 34 }
+}
+
+test "one toddler seat means two trips, which siblings can't make" {
+  toddlers = [1, 2].map(school => Child { ..child("", school), seat_kind: "toddler" })
+  route = adding(along_a_road(toddlers), [[0], [1]]) else panic("fits")
+  expect route.cost == Cost { driving: 20 + 40, riding: 12 + 22 }
+  expect route.order.map(event => event.action) == [:pick_up, :drop_off, :pick_up, :drop_off]
+  expect adding(as_siblings(toddlers), [[0, 1]]) is none
+}
+
+test "only an approved driver takes a child" {
+  expect adding(along_a_road([Child { ..child("Mia", 1), drivers: [1] }]), [[0]]) is none
+}
+
+test "siblings share part of the way, and get in together" {
+  same_home = as_siblings([child("Mia", 1), child("Leo", 2)]).house
+  expect events.keeps_siblings_together(same_home, order(each("ABab", "BAab", "ABba")))
+  expect not events.keeps_siblings_together(same_home, order("AaBb"))
+
+  // Leo starts at Mia's school, so they'd never be driven anywhere together.
+  in_turn = as_siblings([child("Mia", 1), Child { ..child("Leo", 2), from: 1 }]).house
+  expect not events.keeps_siblings_together(in_turn, order("ABab"))
+
+  var with_friend = as_siblings([child("Mia", 1), child("Leo", 1), child("Kai", 2)]).house
+  with_friend.children[2].party = 2
+  expect events.keeps_siblings_together(with_friend, order("ACBcab"))
+  expect not events.keeps_siblings_together(with_friend, order(each("ACcBab", "ABCacb")))
+}
+
+test "taking a child off retimes the rest" {
+  morning = along_a_road([child("Leo", 2), child("Mia", 1)])
+  both = adding(morning, [[0], [1]]) else panic("fits")
+  expect both.without(morning, [1])?.cost == Cost { driving: 40, riding: 22 }
+  expect both.without(morning, [0, 1]) == Route.empty(van)
+}
