@@ -89,3 +89,79 @@ pub fn can_be_seated(morning: Morning, car: Size, order: [Event]) -> Bool {
 
   false
 }
+
+fn siblings_stay_together(morning: Morning, order: [Event]) -> Bool {
+  children = morning.house.children
+
+  // The number of each event's visit, which goes up whenever the car moves.
+  var visits = List<Int>()
+  for at in 0..order.size {
+    moved = at > 0 and place_of(morning, order[at]) != place_of(morning, order[at - 1])
+    visits.push((visits.last() else 0) + Int(moved))
+  }
+
+  for i, a in order {
+    for j, b in order {
+      if children[a.child].party != children[b.child].party { continue }
+      if a.action is :pick_up and b.action is :drop_off and visits[i] >= visits[j] { return false }
+      is_shared = a.action == b.action and place_of(morning, a) == place_of(morning, b)
+      if is_shared and visits[i] != visits[j] { return false }
+    }
+  }
+
+  true
+}
+
+// Tries every way to go on from `order`, and keeps the least driving for each set of children.
+fn explore(morning: Morning, adult: Size, car: Size, order: [Event], edit least: Map<Int, Int>) {
+  house = morning.house
+  on = order.filter(event => event.action is :pick_up).map(event => event.child)
+  if order.size == 2 * on.size {
+    places = [house.home] + order.map(event => place_of(morning, event)) + [house.home]
+    var driving = 0
+    for at in 1..places.size { driving += morning.drives[places[at - 1]][places[at]] }
+
+    taken = on.sum(who => 1 << who)
+    if driving < (least.get(taken) else Int.max_value())
+        and siblings_stay_together(morning, order)
+        and can_be_timed(morning, adult, order)
+        and can_be_seated(morning, car, order) {
+      least[taken] = driving
+    }
+  }
+
+  for who, child in house.children {
+    next = Event { child: who, action: if on.has(who) { :drop_off } else { :pick_up } }
+    if order.has(next) or not child.drivers.has(adult) { continue }
+    explore(morning, adult, car, order + [next], edit least)
+  }
+}
+
+// The children left out and the minutes driven in the best plan there is, for two adults and cars.
+pub fn best_possible(morning: Morning) -> (Int, Int) {
+  children = morning.house.children
+  var best = (children.size, 0)
+  for first_car in 0..2 {
+    options = [(0, first_car), (1, 1 - first_car)].map(((adult, car)) => {
+      var least = Map.of_pairs([(0, 0)])
+      if morning.house.adults[adult].cars.has(car) { explore(morning, adult, car, [], edit least) }
+      least.retain((taken, _) => every a in 0..children.size {
+        every b in 0..a {
+          if children[a].party == children[b].party { ((taken >> a) & 1) == ((taken >> b) & 1) }
+        }
+      })
+
+      least
+    })
+
+    for first, first_driving in options[0] {
+      for second, second_driving in options[1] {
+        if (first & second) != 0 { continue }
+        left_out = children.size - Int(u64(first | second).count_ones())
+        best = min(best, (left_out, first_driving + second_driving))
+      }
+    }
+  }
+
+  best
+}

@@ -1,0 +1,157 @@
+// Finds the runs, by removing related rides and replanning them together, round after round.
+//
+// Adding children one at a time gets stuck: two schools that belong in the other car are each too
+// costly to move alone. Taking both out at once lets them move.
+import random { Rng }
+import ./household { Household }
+import ./morning { Morning }
+import ./route { Cost, Crew, Route }
+
+// The children who travel as one: a group of siblings, or a child alone.
+type Party = List<Size>
+
+// `waiting` has the parties that aren't on any route.
+type Draft { routes: List<Route>, waiting: List<Party> }
+
+// Taking one more child is worth any amount of driving.
+data Score { left_out: Int, cost: Cost }
+Score is Ordered
+
+const most_removed = 12  // parties in one round
+const chance_to_overlook = 0.1
+
+// At first, a round's result is kept even if it drives up to this many minutes more, which lets
+// the search climb out of a dead end. The allowance shrinks to nothing by the last round.
+const first_allowance = 12
+
+// Returns the best routes found in this many rounds for each way of sharing out the cars. The same
+// household always gives the same routes.
+pub fn best_routes(morning: Morning, rounds: Size) -> List<Route> {
+  var rng = random.new(0)
+  drafts = lineups(morning.house).map(crews => improve(morning, crews, rounds, edit rng))
+  best = drafts.min_by(draft => draft.score()) else return []
+  best.routes.filter(route => not route.order.is_empty())
+}
+
+// Lists the ways to put adults in the one or two cars. Since a crew may end up unused, it's only
+// listed alone if no other can go with it.
+fn lineups(house: Household) -> List<List<Crew>> {
+  var crews = List<Crew>(), found = List<List<Crew>>()
+  for at, adult in house.adults {
+    for car in adult.cars { crews.push(Crew { adult: at, car }) }
+  }
+
+  for crew in crews {
+    partners = crews.filter(other => other.adult != crew.adult and other.car != crew.car)
+    if partners.is_empty() { found.push([crew]) }
+    for partner in partners {
+      if crew.adult < partner.adult { found.push([crew, partner]) }
+    }
+  }
+
+  found
+}
+
+fn parties_of(house: Household) -> List<Party> {
+  var parties = Map<Size, Party>()
+  for at, child in house.children { parties.get_or_insert(child.party, []).push(at) }
+  parties.values()
+}
+
+fn improve(morning: Morning, crews: [Crew], rounds: Size, edit rng: Rng) -> Draft {
+  parties = parties_of(morning.house)
+  var current = Draft { routes: crews.map(crew => Route.empty(crew)), waiting: parties }
+  if parties.is_empty() { return current }
+
+  current.replan(morning, 0.0, edit rng)
+  var best = current
+  for round in 0..rounds {
+    var next = current.without(morning, related_parties(morning, parties, edit rng)) else continue
+    next.replan(morning, chance_to_overlook, edit rng)
+    if next.score() < best.score() { best = next }
+
+    allowance = rng.below(1 + first_allowance * (rounds - round) / rounds)
+    var passing = current.score()
+    passing.cost.driving += allowance
+    if next.score() <= passing { current = next }
+  }
+
+  // Nobody stays out just because their place was overlooked.
+  best.replan(morning, 0.0, edit rng)
+  best
+}
+
+fn Draft.score(self) -> Score {
+  Score {
+    left_out: @waiting.sum(party => party.size),
+    cost: Cost {
+      driving: @routes.sum(route => route.cost.driving),
+      riding: @routes.sum(route => route.cost.riding),
+    },
+  }
+}
+
+// Picks a party, and some that are like it. It may pick one that's waiting, to clear room for it.
+fn related_parties(morning: Morning, parties: [Party], edit rng: Rng) -> List<Party> {
+  count = rng.between(1, min(parties.size, most_removed))
+  first = parties[rng.below(parties.size)]
+  var by_likeness = parties.sorted_by(party => difference(morning, first, party))
+  var picked: List<Party> = [by_likeness.remove(0)]
+  while picked.size < count {
+    // The least of three draws favors the closest, and still gives the others a chance.
+    size = by_likeness.size
+    picked.push(by_likeness.remove(min(rng.below(size), min(rng.below(size), rng.below(size)))))
+  }
+
+  picked
+}
+
+// How unlike two parties are, in minutes, going by their closest pair of rides.
+fn difference(morning: Morning, first: Party, second: Party) -> Int {
+  var least = Int.max_value()
+  for one in first {
+    for other in second {
+      a = morning.house.children[one]
+      b = morning.house.children[other]
+      apart = morning.drive(a.from, b.from) + morning.drive(a.to, b.to)
+      least = min(least, apart + (a.due_by - b.due_by).abs() / 2)
+    }
+  }
+
+  least
+}
+
+fn Draft.without(self, morning: Morning, removed: [Party]) -> Draft? {
+  children = removed.flat_map(party => party)
+  var routes = List<Route>(), waiting = @waiting
+  for route in @routes { routes.push(try route.without(morning, children)) }
+  for party in removed { waiting.push_unique(party) }
+  Draft { routes, waiting }
+}
+
+// Takes the waiting parties in a random order, and puts each where it adds least, if it fits.
+fn Draft.replan(edit self, morning: Morning, overlooking: F64, edit rng: Rng) {
+  var parties = replace(edit @waiting, [])
+  rng.shuffle(edit parties)
+  for edit party in parties {
+    rng.shuffle(edit party)
+    var offers = List<(Size, Route)>()
+    for at, route in @routes {
+      grown = route.with_party(morning, party, () => rng.chance(overlooking)) else continue
+      offers.push((at, grown))
+    }
+
+    if offers.min_by(((at, grown)) => added_cost(@routes[at], grown)) is some((at, grown)) {
+      @routes[at] = grown
+    } else {
+      @waiting.push(party.sorted())
+    }
+  }
+}
+
+fn added_cost(before: Route, after: Route) -> Cost {
+  Cost {
+    driving: after.cost.driving - before.cost.driving,
+    riding: after.cost.riding - before.cost.riding,
+  }
+}

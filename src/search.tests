@@ -1,0 +1,48 @@
+import ./household { Adult, Child }
+import ./model
+import ./samples { along_a_road, at, child }
+
+// The children left out, and the minutes driven.
+fn outcome(morning: Morning, rounds: Size) -> (Int, Int) {
+  routes = best_routes(morning, rounds)
+  taken = routes.sum(route => route.order.size / 2)
+  (morning.house.children.size - taken, routes.sum(route => route.cost.driving))
+}
+
+test "the adults swap cars when a child's only driver needs the other car's seat" {
+  morning = along_a_road([Child { ..child("Leo", 1), seat_kind: "toddler", drivers: [1] }])
+  expect best_routes(morning, 10).map(route => route.crew) == [Crew { adult: 1, car: 0 }]
+}
+
+test "with one place left, two siblings come before a child alone" {
+  due = Child { ..child("", 4), due_by: at(8, 0), drivers: [1] }
+  var morning = along_a_road([Child { ..due, to: 1 }, due, due])
+  morning.house.children[2].party = 1
+  expect outcome(morning, 50) == (1, 80)
+}
+
+test "each way to share out the cars is listed once" {
+  var house = along_a_road([]).house
+  expect lineups(house).size == 2
+  house.adults.push(Adult { ..house.adults[0], cars: [1] })
+  expect lineups(house).size == 4
+  for edit adult in house.adults { adult.cars = [0] }
+  expect lineups(house).map(crews => crews.size) == [1, 1, 1]
+}
+
+test "with no children or no adults, nobody drives" {
+  expect best_routes(along_a_road([]), 10) == []
+
+  var morning = along_a_road([child("Mia", 1)])
+  morning.house.adults = []
+  expect best_routes(morning, 10) == []
+}
+
+// The search isn't certain to find the best plan, so these households are fixed and not generated.
+test "in small households, it does as well as trying every plan" {
+  set_time_limit(120s)
+  for seed in 0..150 {
+    morning = samples.at_random(seed, 2 + seed % 3)
+    expect (seed, outcome(morning, 300)) == (seed, model.best_possible(morning))
+  }
+}
