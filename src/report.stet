@@ -1,0 +1,106 @@
+// Words a plan for the family: each adult's run, and the rides that couldn't be arranged.
+import unicode
+import ./clock
+import ./morning { Morning }
+import ./obstacles
+import ./plan { Plan, Run }
+
+// Rides that weren't arranged come first, where they can't be missed.
+pub fn describe(plan: Plan) -> Text {
+  var sections = List<Text>()
+  if plan.rides.has(none) { sections.push(unarranged(plan)) }
+  for at, adult in plan.morning.house.adults {
+    sections.push(match plan.runs.find_where(run => run.adult == at) {
+      some(run) => describe_run(plan, run)
+      none => "{adult.name} has no run.\n"
+    })
+  }
+
+  sections.join("\n")
+}
+
+pub fn minutes(count: Int) -> Text { count.with_noun("minute") }
+
+// Joins names as in "Mia, Leo and Kai".
+pub fn listed(names: [Text]) -> Text {
+  if names.size < 2 { return names.join("") }
+  "{names[..names.size - 1].join(", ")} and {names[names.size - 1]}"
+}
+
+pub fn driving(morning: Morning, run: Run) -> Int {
+  var total = 0
+  for at in 1..run.stops.size {
+    total += morning.drive(run.stops[at - 1].place, run.stops[at].place)
+  }
+
+  total
+}
+
+fn describe_run(plan: Plan, which: Size) -> Text {
+  house = plan.morning.house
+  run = plan.runs[which]
+  var rows = List<List<Text>>()
+  for at, stop in run.stops {
+    for line, job in jobs_at(plan, which, at) {
+      (time, place) = (clock.show(stop.time), house.places[stop.place].name)
+      rows.push(if line == 0 { ["  {time}", place, job] } else { ["", "", job] })
+    }
+  }
+
+  crew = "{house.adults[run.adult].name}, in {house.cars[run.car].name}"
+  "{crew}: {minutes(driving(plan.morning, run))} of driving\n" + unicode.format_table(rows, [])
+}
+
+// Drop-offs are listed first, since they may free a seat for a pickup.
+fn jobs_at(plan: Plan, which: Size, stop: Size) -> List<Text> {
+  house = plan.morning.house
+  run = plan.runs[which]
+  var drop_offs = List<Text>(), pickups = List<Text>()
+  for who, entry in plan.rides {
+    ride = entry else continue
+    if ride.run != which { continue }
+
+    name = house.children[who].name
+    if ride.on == stop {
+      pickups.push("Pick up {name} (seat: {house.cars[run.car].seats[ride.seat].name})")
+    } else if ride.off == stop {
+      drop_offs.push("Drop off {name}")
+    }
+  }
+
+  jobs = drop_offs + pickups
+  if not jobs.is_empty() { jobs } else if stop == 0 { ["Set off"] } else { ["Back home"] }
+}
+
+fn unarranged(plan: Plan) -> Text {
+  house = plan.morning.house
+  var text = "NOT ARRANGED\n"
+  for who, child in house.children {
+    if plan.rides[who] is not none { continue }
+    text.add("  {child.name} has no ride from {house.places[child.from].name} ")
+    text.add("to {house.places[child.to].name}, due by {clock.show(child.due_by)}.\n")
+    text.add("    {explain(plan.morning, who)}.\n")
+  }
+
+  text
+}
+
+fn explain(morning: Morning, who: Size) -> Text {
+  children = morning.house.children
+  child = children[who]
+  party = listed(obstacles.party_of(morning, who).map(member => children[member].name))
+  match obstacles.obstacle_for(morning, who) {
+    :no_driver => "No approved driver has a car to drive"
+    :no_seat => "No car that an approved driver may use has a seat that fits \"{child.seat_kind}\""
+    :too_far(ride) =>
+      "Going straight there takes {minutes(ride)}, and the limit is {child.ride_limit}"
+    :ready_too_late(ride) =>
+      "Going straight there takes {minutes(ride)}, and {child.name} isn't ready until "
+        + clock.show(child.ready_at)
+    :no_driver_free => "No approved driver with a suitable car is free for long enough at that time"
+    :sibling(other) => "{child.name} travels with {children[other].name}, who can't be taken"
+    :no_shared_driver => "{party} travel together, and no one driver is approved for each of them"
+    :not_together => "{party} could go separately, but no run was found that takes them together"
+    :crowded_out => "{party} could go if others stayed behind, but no plan was found for everyone"
+  }
+}
