@@ -31,9 +31,10 @@ pub fn driving(morning: Morning, events: [Event]) -> Int {
   total + morning.drive(here, morning.house.home)
 }
 
-// Says whether the siblings among these events are all in the car for some of the way, and get in
-// or out at one visit wherever they share a place.
-pub fn keeps_siblings_together(house: Household, events: [Event]) -> Bool {
+// Lists the parties that these events split. Siblings have to be in the car together for some of
+// the way, and get in or out at one visit wherever they share a place.
+pub fn split_parties(house: Household, events: [Event]) -> List<Size> {
+  var split = List<Size>()
   for at, first in events {
     party = house.children[first.child].party
     place = first.place(house)
@@ -49,9 +50,9 @@ pub fn keeps_siblings_together(house: Household, events: [Event]) -> Bool {
         (:pick_up, :pick_up) | (:drop_off, :drop_off) => not (is_same_place and has_moved)
       }
 
-      if not is_allowed { return false }
+      if not is_allowed { split.push_unique(party) }
     }
   }
 
-  true
+  split
 }

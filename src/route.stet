@@ -29,7 +29,7 @@ pub fn Route.empty(crew: Crew) -> Route { Route { crew } }
 fn Route.of(morning: Morning, crew: Crew, order: [Event]) -> Route? {
   house = morning.house
   times = try timetable.times(morning, house.adults[crew.adult], order)
-  if not events.keeps_siblings_together(house, order) { return none }
+  if not events.split_parties(house, order).is_empty() { return none }
   seats = try seating.seats(house, house.cars[crew.car], order)
 
   var riding = 0

@@ -40,17 +40,17 @@ test "only an approved driver takes a child" {
 
 test "siblings share part of the way, and get in together" {
   same_home = as_siblings([child("Mia", 1), child("Leo", 2)]).house
-  expect events.keeps_siblings_together(same_home, order(each("ABab", "BAab", "ABba")))
-  expect not events.keeps_siblings_together(same_home, order("AaBb"))
+  expect events.split_parties(same_home, order(each("ABab", "BAab", "ABba"))) == []
+  expect events.split_parties(same_home, order("AaBb")) == [0]
 
   // Leo starts at Mia's school, so they'd never be driven anywhere together.
   in_turn = as_siblings([child("Mia", 1), Child { ..child("Leo", 2), from: 1 }]).house
-  expect not events.keeps_siblings_together(in_turn, order("ABab"))
+  expect events.split_parties(in_turn, order("ABab")) == [0]
 
   var with_friend = as_siblings([child("Mia", 1), child("Leo", 1), child("Kai", 2)]).house
   with_friend.children[2].party = 2
-  expect events.keeps_siblings_together(with_friend, order("ACBcab"))
-  expect not events.keeps_siblings_together(with_friend, order(each("ACcBab", "ABCacb")))
+  expect events.split_parties(with_friend, order("ACBcab")) == []
+  expect events.split_parties(with_friend, order(each("ACcBab", "ABCacb"))) == [0]
 }
 
 test "taking a child off retimes the rest" {
