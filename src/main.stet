@@ -2,8 +2,10 @@
 import cli
 import io
 import system
+import ./comparison
 import ./household_file
 import ./morning { Morning }
+import ./old_plan { OldPlan }
 import ./planner
 import ./report
 
@@ -19,22 +21,45 @@ const some_unarranged: u8 = 1
 const bad_input: u8 = 2
 const went_wrong: u8 = 3
 
-fn complain(exit_code: u8, message: Str) -> u8 {
-  io.report(exit_code, "school-runs: {system.unquoted_line(message)}")
+data Failure { exit_code: u8, message: Text }
+
+fn print(text: Str) {
+  io.write_stdout(text) catch e {
+    fail Failure { exit_code: went_wrong, message: "the output is incomplete: {e}" }
+  }
+}
+
+fn read_morning(file: cli.File) -> Morning {
+  source = io.read(file.path()) catch e { fail Failure { exit_code: bad_input, message: "{e}" } }
+  house = household_file.read(source) catch e {
+    fail Failure { exit_code: bad_input, message: e.message }
+  }
+
+  Morning.timed(house) catch e {
+    fail Failure {
+      exit_code: went_wrong,
+      message: "the old module couldn't time the drives: {e.why}",
+    }
+  }
+}
+
+fn run(options: Options) -> u8 {
+  morning = read_morning(options.household)
+  plan = planner.make_plan(morning, options.rounds)
+
+  // The runs are printed first, so that the family has them even if the old planner fails.
+  print(report.describe(plan))
+  before = OldPlan.of(morning) catch e {
+    fail Failure { exit_code: went_wrong, message: "there's no old plan to compare with: {e.why}" }
+  }
+
+  print("\n" + comparison.describe(plan, before))
+  if plan.rides.has(none) { some_unarranged } else { 0 }
 }
 
 fn main() -> u8 {
   options = cli.read<Options>("school-runs") catch e { return cli.report(e) }
-  source = io.read(options.household.path()) catch e { return complain(bad_input, "{e}") }
-  house = household_file.read(source) catch e { return complain(bad_input, e.message) }
-  morning = Morning.timed(house) catch e {
-    return complain(went_wrong, "the old module couldn't time the drives: {e.why}")
+  run(options) catch failure {
+    io.report(failure.exit_code, "school-runs: {system.unquoted_line(failure.message)}")
   }
-
-  plan = planner.make_plan(morning, options.rounds)
-  io.write_stdout(report.describe(plan)) catch e {
-    return complain(went_wrong, "the output is incomplete: {e}")
-  }
-
-  if plan.rides.has(none) { some_unarranged } else { 0 }
 }

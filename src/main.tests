@@ -1,5 +1,7 @@
 // These tests run the real main on a simulated machine.
+import glue
 import server/scenarios { CommandResult, run_command }
+import ./old_module { OldModule }
 
 const family: Str = embed "../examples/family.json"
 const family_plan: Str = embed "../examples/family.out"
@@ -37,5 +39,26 @@ test "a missing file is named" with scenarios {
   run_on(family, "other.json", ran => {
     expect ran.exit_code == 2
       and ran.stderr == "school-runs: \"other.json\": no such file or folder\n"
+  })
+}
+
+test "if the old planner fails, the runs are still printed" with scenarios {
+  OldModule.plan.answer_next(glue.LibraryError { message: "KeyError" })
+  run_on(family, "family.json", ran => {
+    expect ran == CommandResult {
+      exit_code: 3,
+      stdout: family_plan.cut_text("\nCompared").0,
+      stderr: "school-runs: there's no old plan to compare with: KeyError\n",
+    }
+  })
+}
+
+test "if the drives can't be timed, nothing is planned" with scenarios {
+  OldModule.time_drives.answer_next(glue.LibraryError { message: "KeyError" })
+  run_on(family, "family.json", ran => {
+    expect ran == CommandResult {
+      exit_code: 3,
+      stderr: "school-runs: the old module couldn't time the drives: KeyError\n",
+    }
   })
 }

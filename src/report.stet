@@ -21,8 +21,13 @@ pub fn describe(plan: Plan) -> Text {
 
 pub fn minutes(count: Int) -> Text { count.with_noun("minute") }
 
+// Names the child, and any siblings that they travel with.
+pub fn party_names(morning: Morning, who: Size) -> Text {
+  listed(obstacles.party_of(morning, who).map(member => morning.house.children[member].name))
+}
+
 // Joins names as in "Mia, Leo and Kai".
-pub fn listed(names: [Text]) -> Text {
+fn listed(names: [Text]) -> Text {
   if names.size < 2 { return names.join("") }
   "{names[..names.size - 1].join(", ")} and {names[names.size - 1]}"
 }
@@ -88,7 +93,7 @@ fn unarranged(plan: Plan) -> Text {
 fn explain(morning: Morning, who: Size) -> Text {
   children = morning.house.children
   child = children[who]
-  party = listed(obstacles.party_of(morning, who).map(member => children[member].name))
+  party = party_names(morning, who)
   match obstacles.obstacle_for(morning, who) {
     :no_driver => "No approved driver has a car to drive"
     :no_seat => "No car that an approved driver may use has a seat that fits \"{child.seat_kind}\""
