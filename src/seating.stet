@@ -7,28 +7,50 @@ import ./household { Car, Household }
 
 // Returns the seat that's taken or left at each event, or none if the car can't seat everyone.
 pub fn seats(house: Household, car: Car, order: [Event]) -> List<Size>? {
-  if is_ever_short(house, car, order) { return none }
-
   var search = Search { sitters: List.filled(car.seats.size, none) }
+  if not has_room(house, car, search.sitters, order) { return none }
   if search.seat_from(house, car, order) { search.chosen } else { none }
 }
 
-// Says whether the car runs out of seats, or of one kind. That's the usual reason for failing, and
-// it's far quicker to count than to try every way of sitting.
-fn is_ever_short(house: Household, car: Car, order: [Event]) -> Bool {
-  var aboard = List<Size>()
-  for event in order {
+// Says whether the events to come could be seated around the present sitters, if those who get in
+// later were allowed to change seats. That's quick to find out, and rules out most dead ends.
+fn has_room(house: Household, car: Car, sitters: [Size?], to_come: [Event]) -> Bool {
+  var trial = copy sitters, is_held = sitters.map(sitter => sitter is not none)
+  var is_tried = List<Bool>()
+  for event in to_come {
     if event.action is :drop_off {
-      aboard.retain(child => child != event.child)
+      seat = trial.find(event.child) else panic("whoever gets out has a seat")
+      trial[seat] = none
+      is_held[seat] = false
       continue
     }
 
-    aboard.push(event.child)
-    kind = house.children[event.child].seat_kind
-    needed = aboard.count(child => house.children[child].seat_kind == kind)
-    if aboard.size > car.seats.size or needed > car.seats.count(seat => seat.fits.has(kind)) {
-      return true
+    is_tried.clear()
+    is_tried.extend(is_held)
+    if not squeeze_in(house, car, event.child, edit trial, edit is_tried) { return false }
+  }
+
+  true
+}
+
+// Seats the child in one of the untried seats, moving others along if that makes room.
+fn squeeze_in(
+  house: Household,
+  car: Car,
+  child: Size,
+  edit sitters: [Size?],
+  edit is_tried: [Bool],
+) -> Bool {
+  for at, seat in car.seats {
+    if is_tried[at] or not seat.fits.has(house.children[child].seat_kind) { continue }
+    is_tried[at] = true
+    if sitters[at] is some(other)
+        and not squeeze_in(house, car, other, edit sitters, edit is_tried) {
+      continue
     }
+
+    sitters[at] = child
+    return true
   }
 
   false
@@ -38,6 +60,7 @@ type Search {
   sitters: List<Size?>,     // The child in each seat.
   chosen: List<Size> = [],  // The seat for each event so far.
   // Events, with sitters that are known to fail there.
+  // Events, with sitters that are known to fail there.
   dead_ends: Set<(Size, List<Size?>)> = Set(),
 }
 
@@ -45,7 +68,12 @@ type Search {
 fn Search.seat_from(edit self, house: Household, car: Car, order: [Event]) -> Bool {
   at = @chosen.size
   event = order.get(at) else return true
-  if not @dead_ends.is_empty() and @dead_ends.has((at, @sitters)) { return false }
+
+  // The first free seats usually work, so looking ahead only starts once they haven't.
+  if not @dead_ends.is_empty() {
+    if @dead_ends.has((at, @sitters)) { return false }
+    if not has_room(house, car, @sitters, order[at..]) { return false }
+  }
 
   for seat in 0..car.seats.size {
     if not @is_worth_trying(house, car, event, seat) { continue }

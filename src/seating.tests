@@ -42,6 +42,25 @@ test "a clash on the last of many trips is found without trying every earlier ch
   expect seats(morning.house, samples.car("", ["booster belt", "toddler belt"]), steps) is none
 }
 
+test "a full minibus is seated, or found to be too full, without trying every way" {
+  kinds = ["toddler booster belt", "booster belt", "toddler booster", "belt"]
+  bus = List.filled_by(24, seat => kinds[seat % 4])
+  everyone = "ABCDEFGHIJKLMNOPQRSTUVWXabcdefghijklmnopqrstuvwx"
+  needs = List.filled_by(24, who => if who < 12 { "belt" } else { "toddler" })
+  expect seated(bus, needs, everyone) is not none
+
+  // Eighteen seats suit a toddler or a booster, and nineteen children need one.
+  too_many = List.filled_by(24, who => if who < 5 {
+    "belt"
+  } else if who < 14 {
+    "booster"
+  } else {
+    "toddler"
+  })
+
+  expect seated(bus, too_many, everyone) is none
+}
+
 test "seats are found whenever there are any, and suit everyone" (seed: Int) {
   var rng = random.new(seed), morning = samples.at_random(seed, 4)
   kinds = ["belt", "booster belt", "toddler belt", "toddler booster"]
