@@ -46,3 +46,16 @@ test "in small households, it does as well as trying every plan" {
     expect (seed, outcome(morning, 300)) == (seed, model.best_possible(morning))
   }
 }
+
+test "four siblings at different schools get the best run there is" {
+  set_time_limit(120s)
+  for seed in 0..20 {
+    var morning = samples.at_random(seed, 4)
+    morning.house.cars[0] = samples.car("the van", ["belt", "belt", "belt", "belt"])
+    for edit sibling in morning.house.children {
+      sibling = Child { ..sibling, party: 0, seat_kind: "belt", drivers: [0, 1], ride_limit: 45 }
+    }
+
+    expect (seed, outcome(morning, 300)) == (seed, model.best_possible(morning))
+  }
+}

@@ -1,0 +1,28 @@
+#!/bin/sh
+# Runs the built program, $PROGRAM, with its real Python, in an empty folder.
+set -eu
+examples=$(dirname "$0")/../examples
+
+expect_exit() {
+  expected=$1
+  shift
+  code=0
+  "$PROGRAM" "$@" > out 2> err || code=$?
+  [ "$code" = "$expected" ] || { echo "$*: exit code $code, not $expected: $(cat err)"; exit 1; }
+}
+
+expect_exit 0 "$examples/family.json"
+diff "$examples/family.out" out
+
+# With no adults, every child is named.
+sed '/"free_from"/d; s/"drivers": \[[^]]*\]/"drivers": []/' "$examples/family.json" > nobody.json
+expect_exit 1 nobody.json
+[ "$(grep -c 'No approved driver has a car to drive' out)" = 5 ]
+
+# With no children, nobody drives.
+sed '/"drivers"/d; /"ready_at"/d; s/\[\["Mia", "Leo"\]\]/[]/' "$examples/family.json" > empty.json
+expect_exit 0 empty.json
+grep -q 'Ruth has no run' out
+
+expect_exit 2 missing.json
+grep -q 'no such file or folder' err
