@@ -21,3 +21,17 @@
 5. The times can be kept: nobody is fetched before they're ready, left at a closed gate or late, no
    drive is given less time than it takes, and no adult or car is on two runs.
 6. No child is forgotten: each has a ride, or is named as not having one.
+
+## Other rules
+- A ride lasts from its pickup's time to its drop-off's, so it includes the stop for getting in.
+  Driving time leaves out stops and waits.
+- An adult keeps one car all morning, and a car one adult, but may come home for a second load.
+- Each trip ends as early as it can, which leaves room for traffic. Within that, children are
+  picked up as late as they can be.
+- Seats are offered in the order that the file lists them.
+- A timed drive counts for the way back too, unless that was timed as well.
+- Names and kinds of seat match whatever their capitals. A field that isn't known is refused.
+- The same file and `--rounds` always give the same plan.
+- The old plan adds the children in the file's order, and each adult in turn takes the first of
+  their cars that's free.
+- If the old planner fails, the new runs are still printed, without the comparison.

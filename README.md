@@ -1,2 +1,90 @@
 # The Morning School Runs
-Plans a foster family's school runs across two cars. SPEC.md has the brief.
+Plans a foster family's pickups and drop-offs across two cars. It prints each adult's run, names any
+ride that can't be arranged and says why, and compares driving and ride times with the old plan.
+
+The family's old Python module still times the drives. Its cheapest insertion is now only used for
+the comparison: the command instead takes related rides out and replans them together, over and
+over, minding car seats, approved drivers, siblings and each child's ride limit. The real module
+wasn't supplied, so legacy/school_runs.py stands in for it (see NOTES.md).
+
+## Running it
+Building needs Python 3.11 or later and a C compiler. Keep the folder main.foreign beside the program.
+
+    stet build
+    tmp/main examples/family.json
+
+```text
+Dan, in the hatchback: 57 minutes of driving
+  07:44  Home               Pick up Kai (seat: front)
+  08:00  Northgate High     Drop off Kai
+  08:16  Home               Pick up Jordan (seat: front)
+                            Pick up Amara (seat: rear left)
+  08:33  Riverside Academy  Drop off Jordan
+  08:41  St Anne's Primary  Drop off Amara
+  08:51  Home               Back home
+
+Ruth, in the estate: 21 minutes of driving
+  08:20  Home                   Pick up Mia (seat: rear right)
+                                Pick up Leo (seat: rear left)
+  08:29  Little Acorns Nursery  Drop off Leo
+  08:35  Oakfield Primary       Drop off Mia
+  08:47  Home                   Back home
+
+Compared with the old plan, in minutes
+                 Old  New  Change  Limit
+  Driving         87   78      -9
+  Mia's ride      44   15     -29     25
+  Leo's ride      38    9     -29     20
+  Jordan's ride   17   17       0     40
+  Amara's ride    35   25     -10     30
+  Kai's ride      16   16       0     35
+  All rides      150   82     -68
+
+The old plan breaks rules that the new one keeps
+  Dan isn't approved to drive Mia.
+  Mia rides for 44 minutes, and the limit is 25.
+  Leo rides for 38 minutes, and the limit is 20.
+  Amara rides for 35 minutes, and the limit is 30.
+```
+It exits with 0 if every ride was arranged, 1 if some weren't, 2 for a mistake in the file or the
+command line, and 3 if the Python module failed or the output was lost.
+
+`--rounds 20000` searches ten times as long as usual. Five children take a moment, twelve a few
+seconds, and a hundred under a minute. Seating is the slow part for very large vehicles: thirty
+children in two 16-seaters with four sorts of seat take minutes, unless you lower `--rounds`.
+
+## The household file
+Copy [examples/family.json](examples/family.json) and change it. Times are on the 24-hour clock.
+
+| Field | What it holds |
+|-|-|
+| `home` | The place where every run starts and ends |
+| `places` | Each place's `name`, `latitude` and `longitude` |
+| `timed_drives` | Optional. Drives that you've timed: `from`, `to` and `minutes`. The others are estimated from straight lines at town speed, so time any that cross a river or a busy junction |
+| `stop_minutes` | Optional. The time to get going after each stop, which is 2 unless you say |
+| `cars` | One or two, each with a `name` and `seats`. A seat has a `name`, and `fits` lists what it can serve as, in your own words. To keep small children out of the front, give that seat a word of its own, and add it to the other seats that an older child may use |
+| `adults` | Each one's `name`, the `cars` that they may drive with the usual one first, `free_from` and `back_by` |
+| `children` | Each one's `name`, `to`, `from` if it isn't home, the `seat` that they need, their approved `drivers`, `ready_at`, `gate_opens`, `due_by` and `ride_limit_minutes` |
+| `travel_together` | Optional. Groups of siblings, as lists of names |
+
+## What's proved, checked and tested
+**Checked on every run.** The search isn't proved. Its plan is checked before it's printed, and the
+command stops with a panic if the check fails. It's **proved** that a plan can't be made without
+keeping these rules, and that the check refuses no plan that keeps them (src/plan.stet):
+- A child with a ride is picked up before being dropped off, at the right places, on one run, by an
+  approved driver.
+- They have one suitable seat throughout, and nobody else is in it during their ride.
+- No ride is over its child's limit.
+- Siblings who travel together all go or all stay. They share a run, are all in the car before any
+  gets out, and get in or out at one visit wherever they share a place.
+- Nobody is picked up before they're ready, or dropped off before the gate opens or after they're
+  due. Each adult has one run at most, in a car of their own that they may drive, from home to home
+  within their hours, with time for each drive.
+
+That takes the household as it was read, and Python's drive times as true. A plan that takes nobody
+would keep these rules too.
+
+**Only tested:** reading the file, the Python module, printing the plan and naming those without a
+ride, the reasons given, the comparison, and how good the plan is. In 170 small households the search
+takes as many children, with as little driving, as trying every possible plan does. It isn't certain
+to, so "no plan was found" doesn't mean that none exists.
