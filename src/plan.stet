@@ -238,7 +238,6 @@ pub proof fn nobody_sits_on_a_lap(plan: Plan, a: Size, b: Size, car: Size, time:
   claim plan.rides[a]?.seat != plan.rides[b]?.seat
 
   if plan.rides[a] is some(first) and plan.rides[b] is some(second) {
-    prove first.run == second.run
     run = plan.runs[first.run]
     if first.off <= second.on { time_goes_forward(plan.morning, run, first.off, second.on) }
     if second.off <= first.on { time_goes_forward(plan.morning, run, second.off, first.on) }
