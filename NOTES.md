@@ -17,7 +17,8 @@
 1. Each child is picked up before being dropped off, by one driver who is approved for that child.
 2. Each child has a suitable seat of their own for the whole ride.
 3. No ride is longer than that child's limit, counting every stop and wait on the way.
-4. Siblings who travel together are never split up.
+4. Siblings who travel together are never split up. They all go or all stay, share some of the road
+   in one car, and get in or out at one visit wherever they share a place.
 5. The times can be kept: nobody is fetched before they're ready, left at a closed gate or late, no
    drive is given less time than it takes, and no adult or car is on two runs.
 6. No child is forgotten: each has a ride, or is named as not having one.

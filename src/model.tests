@@ -90,7 +90,7 @@ pub fn can_be_seated(morning: Morning, car: Size, order: [Event]) -> Bool {
   false
 }
 
-fn siblings_stay_together(morning: Morning, order: [Event]) -> Bool {
+pub fn siblings_stay_together(morning: Morning, order: [Event]) -> Bool {
   children = morning.house.children
 
   // The number of each event's visit, which goes up whenever the car moves.

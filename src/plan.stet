@@ -91,16 +91,21 @@ spec fn have_own_seats(first: Ride?, second: Ride?) -> Bool {
   if a.run == b.run and a.seat == b.seat { a.off <= b.on or b.off <= a.on } else { true }
 }
 
-// Both go or neither does. They share a run, and the first is in the car before the second leaves
-// it. If they get in or out at the same place, the car goes nowhere in between.
+// Both go or neither does. They share a run, and the car goes somewhere while both are in it. If
+// they get in or out at the same place, the car goes nowhere in between.
 spec fn are_together(runs: [Run], first: Ride?, second: Ride?) -> Bool {
   a = first else return second is none
   b = second else return false
   run = runs.get(a.run) else return false
   a.run == b.run
-    and a.on < b.off
+    and goes_somewhere(run.stops, max(a.on, b.on), min(a.off, b.off))
     and never_leaves(run.stops, a.on, b.on)
     and never_leaves(run.stops, a.off, b.off)
+}
+
+spec fn goes_somewhere(stops: [Stop], first: Int, last: Int) -> Bool {
+  0 <= first < last < stops.size
+    and any at in first..last { stops[at].place != stops[at + 1].place }
 }
 
 spec fn never_leaves(stops: [Stop], first: Int, last: Int) -> Bool {
@@ -200,9 +205,20 @@ fn are_split(runs: [Run], first: Ride?, second: Ride?) -> Bool {
   (some(a), some(b)) = (first, second) else return true
   run = runs.get(a.run) else return true
   a.run != b.run
-    or b.off <= a.on
+    or not moves_between(run.stops, max(a.on, b.on), min(a.off, b.off))
     or leaves_between(run.stops, a.on, b.on)
     or leaves_between(run.stops, a.off, b.off)
+}
+
+fn moves_between(stops: [Stop], first: Size, last: Size) -> Bool {
+  claim result == goes_somewhere(stops, first, last)
+
+  if last >= stops.size { return false }
+  for at in first..last {
+    if stops[at].place != stops[at + 1].place { return true }
+  }
+
+  false
 }
 
 fn leaves_between(stops: [Stop], first: Size, last: Size) -> Bool {
@@ -241,6 +257,32 @@ pub proof fn nobody_sits_on_a_lap(plan: Plan, a: Size, b: Size, car: Size, time:
     run = plan.runs[first.run]
     if first.off <= second.on { time_goes_forward(plan.morning, run, first.off, second.on) }
     if second.off <= first.on { time_goes_forward(plan.morning, run, second.off, first.on) }
+  }
+}
+
+// Neither sibling has been dropped off by the time that the other is picked up, as long as no drive
+// takes no time at all.
+pub proof fn siblings_ride_at_the_same_time(plan: Plan, a: Size, b: Size, first: Ride) {
+  require a != b, a < plan.rides.size, b < plan.rides.size, plan.rides[a] == first
+  require plan.morning.house.children[a].party == plan.morning.house.children[b].party
+  require every from, row in plan.morning.drives {
+    every to, minutes in row { from == to or minutes > 0 }
+  }
+
+  claim plan.rides[b] is some(second)
+    and second.run == first.run
+    and plan.runs[first.run].stops[first.on].time < plan.runs[first.run].stops[second.off].time
+
+  run = plan.runs[first.run]
+  if plan.rides[b] is some(second) {
+    prove every at in max(first.on, second.on)..min(first.off, second.off) {
+      if run.stops[at].place != run.stops[at + 1].place {
+        run.stops[first.on].time < run.stops[second.off].time
+      }
+    } by {
+      time_goes_forward(plan.morning, run, first.on, at)
+      time_goes_forward(plan.morning, run, at + 1, second.off)
+    }
   }
 }
 

@@ -1,3 +1,6 @@
+import ./events { Event }
+import ./household { Child }
+import ./model
 import ./samples { along_a_road, at, child }
 
 // Mia and Leo are siblings, at schools 1 and 2.
@@ -84,4 +87,61 @@ test "siblings can't be split, by car, by trip or by leaving one behind" {
     rides: List<Ride?> = [ride(0, 0, each(1, 3)), ride(1, 2, 4)]
     p = Proposal { runs: [run_through([1, 0, 1, 2, 0])], rides }
   })
+}
+
+test "siblings who only meet in a parked car haven't travelled together" {
+  // Leo gets in at Mia's school, and she gets out a minute later.
+  expect not passes((m, p) => {
+    m.house.children[1].from = 1
+    p = Proposal { runs: [run_through([1, 1, 2, 0])], rides: [ride(0, 0, 2), ride(1, 1, 3)] }
+    for at in 2..5 { p.runs[0].stops[at].time += 1 }
+  })
+
+  // It's enough to share one drive, here from school 1 to school 2.
+  expect passes((m, p) => {
+    m.house.children[0].to = 2
+    m.house.children[1] = Child { ..m.house.children[1], from: 1, to: 3 }
+    p = Proposal { runs: [run_through([1, 2, 3, 0])], rides: [ride(0, 0, 2), ride(1, 1, 3)] }
+  })
+}
+
+// A stop for each event, an hour apart, and a seat for each child.
+fn stop_by_stop(morning: Morning, order: [Event]) -> Proposal {
+  places = [0] + order.map(event => event.place(morning.house)) + [0]
+  stops = List.filled_by(places.size, hour => Stop { place: places[hour], time: at(hour, 0) })
+  rides = List.filled_by(morning.house.children.size, who => {
+    on = order.find(Event { child: who, action: :pick_up }) else panic("gets in")
+    off = order.find(Event { child: who, action: :drop_off }) else panic("gets out")
+    ride(who, on + 1, off + 1)
+  })
+
+  Proposal { runs: [Run { adult: 0, car: 0, stops }], rides }
+}
+
+// Every way for three children to travel between three places, with no other rule in the way.
+test "the check, the search and the model mean the same by travelling together" {
+  set_time_limit(120s)
+  journeys: List<(Size, Size)> = [(0, 1), (0, 2), (1, 0), (1, 2), (2, 0), (2, 1)]
+  orders = samples.every_order(3)
+  expect orders.size == 90
+
+  for code in 0..216 {
+    var morning = along_a_road([code % 6, code / 6 % 6, code / 36].map(journey => {
+      (from, to) = journeys[journey]
+      Child { ..child("", to), from, ready_at: 0, gate_opens: 0, ride_limit: 1440 }
+    }))
+
+    morning.house.cars[0] = samples.car("", ["belt", "belt", "belt"])
+    morning.house.adults[0].free_from = 0
+    morning.house.children[1].party = 0
+    for third_party in [0, 2] {
+      morning.house.children[2].party = third_party
+      for order in orders {
+        is_checked = Plan.checked(morning, stop_by_stop(morning, order)) is not none
+        is_searched = events.split_parties(morning.house, order).is_empty()
+        is_together = model.siblings_stay_together(morning, order)
+        expect (code, order, is_checked, is_searched) == (code, order, is_together, is_together)
+      }
+    }
+  }
 }
