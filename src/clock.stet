@@ -8,8 +8,16 @@ pub type Minute = Int where 0 <= it < minutes_per_day
 // A length of time that fits in a day.
 pub type Minutes = Int where 0 <= it <= minutes_per_day
 
+// The text is this time's hour, a colon and its minute.
+pub spec fn is_time(text: Str, time: Int) -> Bool {
+  (hour, some(minute)) = text.cut(':') else return false
+  hour.parse_digits(10) == time / 60 and minute.parse_digits(10) == time % 60
+}
+
 // Reads a time on the 24-hour clock, such as "7:45" or "07:45".
 pub fn parse(text: Str) -> Minute? {
+  claim if result is some(time) { is_time(text, time) }
+
   (hour_text, some(minute_text)) = text.cut(':') else return none
   if hour_text.size > 2 or minute_text.size != 2 { return none }
 

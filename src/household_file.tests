@@ -1,3 +1,5 @@
+import ./samples
+
 const family: [u8] = embed "../examples/family.json"
 
 // What's said of the example once `before` has been changed to `after`.
@@ -26,6 +28,39 @@ test "names become positions, and times become minutes" {
   expect house.cars[0].seats[3] == Seat { name: "rear right", fits: ["booster", "belt"] }
   expect house.timed_drives == [TimedDrive { from: 0, to: 3, minutes: 15 }]
   expect house.stop_minutes == 2
+}
+
+// The proof doesn't say that a file is accepted, what its fields are called, or in what order an
+// adult's cars come.
+test "a household that's written out reads back the same" (seed: Int, size: u8) {
+  var house = samples.of_any_kind(seed, Int(size % 13)).house
+  for at, edit place in house.places { (place.latitude, place.longitude) = (F64(at), -F64(at)) }
+
+  var got = read(samples.as_file(house))
+  expect got.children.size == house.children.size
+  for a, first in house.children {
+    for b, second in house.children {
+      expect (got.children[a].party == got.children[b].party) == (first.party == second.party)
+    }
+  }
+
+  // It doesn't matter which number a party has.
+  for who, child in house.children { got.children[who].party = child.party }
+  expect got == house
+}
+
+test "nothing that keeps a child safe can be left out or given twice" {
+  field = each(
+    `"seat": "booster", `,
+    `, "drivers": ["Ruth"]`,
+    `"ready_at": "07:45", `,
+    `"gate_opens": "08:35", `,
+    `"due_by": "08:50", `,
+    `, "ride_limit_minutes": 25`,
+  )
+
+  name = field.split('"').get(1) else panic("a field has a name")
+  expect mistake(field, each("", field.repeat(2))).contains(name)
 }
 
 test "capitals and spaces around a name don't matter" {

@@ -1,7 +1,9 @@
 // Mornings for tests, made without Python. Their places lie along one road, with home at 0.
+import json
 import random
+import ./clock
 import ./events { Event }
-import ./household { Adult, Car, Child, Household, Place, Seat }
+import ./household { Adult, Car, Child, Household, Place, Seat, TimedDrive }
 import ./morning { Morning }
 
 pub fn at(hour: Int, minute: Int) -> Int { hour * 60 + minute }
@@ -102,6 +104,138 @@ pub fn at_random(seed: Int, child_count: Size) -> Morning {
   }
 
   morning
+}
+
+// Also varies what `at_random` holds still: where home is, the adults, the cars and the hour of the
+// day. More of its children are siblings, some can't be taken, and some drives are very slow.
+pub fn of_any_kind(seed: Int, child_count: Size) -> Morning {
+  var rng = random.new(seed), morning = at_random(Int(rng.below(1 << 30)), child_count)
+  edit house = morning.house
+  kinds = ["belt", "belt", "booster belt", "toddler belt", "toddler booster"]
+  house.cars = ["the van", "the mini"][..rng.between(1, 2)].map(name => {
+    car(name, List.filled_by(rng.between(1, 4), _ => kinds[rng.below(kinds.size)]))
+  })
+
+  // The earliest shift starts the adults' day at midnight, and the latest ends it at 23:59.
+  shift = [0, 0, -at(7, 0), at(14, 15)][rng.below(4)]
+  house.adults = ["Ann", "Bob", "Cy"][..rng.between(1, 3)].map(name => Adult {
+    name,
+    cars: some_of(house.cars.size, edit rng),
+    free_from: at(7, 0) + rng.below(50) + shift,
+    back_by: at(8, 30) + rng.below(75) + shift,
+  })
+
+  house.home = rng.below(5)
+  for number in 0..child_count {
+    edit rider = house.children[number]
+    rider.from = (rider.from + house.home) % 5
+    rider.to = (rider.to + house.home) % 5
+    rider.drivers = some_of(house.adults.size, edit rng)
+    rider.ready_at += shift + if rng.chance(0.1) { 50 } else { 0 }
+    rider.gate_opens += shift
+    rider.due_by += shift
+    if rng.chance(0.15) { rider.party = rng.below(number + 1) }
+  }
+
+  for from in 0..5 {
+    for to in 0..5 {
+      if from == to { continue }
+      if rng.chance(0.15) { morning.drives[from][to] += 20 }
+      morning.house.timed_drives.push(TimedDrive { from, to, minutes: morning.drives[from][to] })
+    }
+  }
+
+  morning
+}
+
+// Most of the numbers below `count`, in any order.
+fn some_of(count: Size, edit rng: random.Rng) -> List<Size> {
+  var numbers: List<Size> = List.filled_by(count, n => n)
+  numbers.retain(_ => rng.chance(0.85))
+  rng.shuffle(edit numbers)
+  numbers
+}
+
+// The file that a family would write, typing a name in capitals wherever it refers to one.
+pub fn as_file(house: Household) -> Text {
+  places = house.places.map(place => shouted(place.name))
+  cars = house.cars.map(car => shouted(car.name))
+  adults = house.adults.map(adult => shouted(adult.name))
+  var groups = Map<Size, List<Text>>()
+  for rider in house.children {
+    groups.get_or_insert(rider.party, []).insert(0, shouted(rider.name))
+  }
+
+  object([
+    ("home", places[house.home]),
+    ("stop_minutes", "{house.stop_minutes}"),
+    (
+      "places",
+      array(house.places.map(place => object([
+        ("name", json.quote(place.name)),
+        ("latitude", "{place.latitude}"),
+        ("longitude", "{place.longitude}"),
+      ]))),
+    ),
+    (
+      "timed_drives",
+      array(house.timed_drives.map(drive => object([
+        ("from", places[drive.from]),
+        ("to", places[drive.to]),
+        ("minutes", "{drive.minutes}"),
+      ]))),
+    ),
+    (
+      "cars",
+      array(house.cars.map(car => object([
+        ("name", json.quote(car.name)),
+        (
+          "seats",
+          array(car.seats.map(seat => object([
+            ("name", json.quote(seat.name)),
+            ("fits", array(seat.fits.map(kind => shouted(kind)))),
+          ]))),
+        ),
+      ]))),
+    ),
+    (
+      "adults",
+      array(house.adults.map(adult => object([
+        ("name", json.quote(adult.name)),
+        ("cars", array(adult.cars.map(car => cars[car]))),
+        ("free_from", json.quote(clock.show(adult.free_from))),
+        ("back_by", json.quote(clock.show(adult.back_by))),
+      ]))),
+    ),
+    (
+      "children",
+      array(house.children.map(rider => object([
+        ("name", json.quote(rider.name)),
+        ("from", if rider.from == house.home { "" } else { places[rider.from] }),
+        ("to", places[rider.to]),
+        ("seat", shouted(rider.seat_kind)),
+        ("drivers", array(rider.drivers.map(adult => adults[adult]))),
+        ("ready_at", json.quote(clock.show(rider.ready_at))),
+        ("gate_opens", json.quote(clock.show(rider.gate_opens))),
+        ("due_by", json.quote(clock.show(rider.due_by))),
+        ("ride_limit_minutes", "{rider.ride_limit}"),
+      ]))),
+    ),
+    (
+      "travel_together",
+      array(groups.values().filter(group => group.size > 1).map(group => array(group))),
+    ),
+  ])
+}
+
+fn shouted(name: Str) -> Text { json.quote(name.upper_ascii()) }
+
+fn array(items: [Text]) -> Text { "[{items.join(", ")}]" }
+
+// Leaves out the fields that have no value.
+fn object(fields: [(Text, Text)]) -> Text {
+  given = fields.filter(((_, value)) => not value.is_empty())
+  "\{{given.map(((name, value)) => "{json.quote(name)}: {value}").join(", ")}}"
 }
 
 // The first few children's events, in any order that picks each up first.
