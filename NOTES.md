@@ -22,6 +22,7 @@
 5. The times can be kept: nobody is fetched before they're ready, left at a closed gate or late, no
    drive is given less time than it takes, and no adult or car is on two runs.
 6. No child is forgotten: each has a ride, or is named as not having one.
+7. No child is left out whose ride would simply have fitted, in a spare car or in a run as it stands.
 
 ## Other rules
 - A ride lasts from its pickup's time to its drop-off's, so it includes the stop for getting in.

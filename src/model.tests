@@ -1,6 +1,7 @@
 // Slow, obvious answers, written from the rules in NOTES.md. They call nothing of the planner's.
 import ./events { Event }
 import ./morning { Morning }
+import ./samples
 
 fn place_of(morning: Morning, event: Event) -> Size {
   child = morning.house.children[event.child]
@@ -79,12 +80,29 @@ pub fn is_seated(morning: Morning, car: Size, order: [Event], seat_of: [Size]) -
 }
 
 pub fn can_be_seated(morning: Morning, car: Size, order: [Event]) -> Bool {
-  seat_count = morning.house.cars[car].seats.size
-  child_count = morning.house.children.size
-  for code in 0..seat_count.pow(child_count) {
-    seat_of: List<Size> =
-      List.filled_by(child_count, who => code / seat_count.pow(who) % seat_count)
-    if is_seated(morning, car, order, seat_of) { return true }
+  var seat_of: List<Size> = List.filled(morning.house.children.size, 0)
+  can_seat_rest(morning, car, order, 0, edit seat_of)
+}
+
+// Tries every seat for each child who gets in from event `at` on.
+fn can_seat_rest(
+  morning: Morning,
+  car: Size,
+  order: [Event],
+  at: Size,
+  edit seat_of: [Size],
+) -> Bool {
+  event = order.get(at) else return true
+  if event.action is :drop_off {
+    return can_seat_rest(morning, car, order, at + 1, edit seat_of)
+  }
+
+  for seat in 0..morning.house.cars[car].seats.size {
+    seat_of[event.child] = seat
+    if is_seated(morning, car, order[..at + 1], seat_of)
+        and can_seat_rest(morning, car, order, at + 1, edit seat_of) {
+      return true
+    }
   }
 
   false
@@ -110,6 +128,26 @@ pub fn siblings_stay_together(morning: Morning, order: [Event]) -> Bool {
   }
 
   true
+}
+
+// Says whether all these children can be put somewhere among a run's events.
+pub fn could_join(morning: Morning, adult: Size, car: Size, order: [Event], party: [Size]) -> Bool {
+  if not party.all(who => morning.house.children[who].drivers.has(adult)) { return false }
+  if party.first() is some(who) {
+    return samples.ways_to_add(order, who)
+      .any(way => could_join(morning, adult, car, way, party[1..]))
+  }
+
+  siblings_stay_together(morning, order)
+    and can_be_timed(morning, adult, order)
+    and can_be_seated(morning, car, order)
+}
+
+// The children who travel with this one, who is among them.
+pub fn party_of(morning: Morning, who: Size) -> List<Size> {
+  children = morning.house.children
+  everyone: List<Size> = List.filled_by(children.size, other => other)
+  everyone.filter(other => children[other].party == children[who].party)
 }
 
 // Tries every way to go on from `order`, and keeps the least driving for each set of children.

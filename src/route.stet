@@ -23,6 +23,9 @@ pub type Route {
 // many of the best routes are carried from each to the next.
 const routes_kept = 6
 
+// Enough to try every way for four siblings in an empty car, or two on a run with five others.
+const most_ways_tried = 7000
+
 pub fn Route.empty(crew: Crew) -> Route { Route { crew } }
 
 // Returns none if the events can't be timed or seated, or split siblings.
@@ -72,6 +75,42 @@ pub fn Route.with_party(self, morning: Morning, party: [Size], overlook: fn() ->
   }
 
   best.pop()
+}
+
+// Like `with_party`, but slower and harder to defeat. Adding siblings one at a time can miss their
+// place, since one's school may be the only quick way to or from another's. So if that finds none,
+// this tries every way to add them all, unless there are too many.
+pub fn Route.with_party_anywhere(self, morning: Morning, party: [Size]) -> Route? {
+  if not party.all(child => can_take(morning, @crew, child)) { return none }
+  if @with_party(morning, party, () => false) is some(found) { return found }
+  if party.size == 1 { return none }
+
+  var ways = 1
+  for added in 0..party.size {
+    size = @order.size + 2 * added
+    ways *= (size + 1) * (size + 2) / 2
+    if ways > most_ways_tried { return none }
+  }
+
+  var order = copy @order
+  cheapest_way(morning, @crew, edit order, party)
+}
+
+// Leaves `order` as it was.
+fn cheapest_way(morning: Morning, crew: Crew, edit order: List<Event>, party: [Size]) -> Route? {
+  child = party.first() else return Route.of(morning, crew, order)
+  var found = List<Route>()
+  size = order.size
+  for on in 0..=size {
+    for off in on..=size {
+      order.insert(off, Event { child, action: :drop_off })
+      order.insert(on, Event { child, action: :pick_up })
+      if cheapest_way(morning, crew, edit order, party[1..]) is some(route) { found.push(route) }
+      order.retain(event => event.child != child)
+    }
+  }
+
+  found.min_by(route => route.cost)
 }
 
 pub fn can_take(morning: Morning, crew: Crew, who: Size) -> Bool {

@@ -1,4 +1,5 @@
 import ./household { Child }
+import ./model
 import ./samples { along_a_road, child, order }
 
 const van = Crew { adult: 0, car: 0 }
@@ -58,4 +59,17 @@ test "taking a child off retimes the rest" {
   both = adding(morning, [[0], [1]]) else panic("fits")
   expect both.without(morning, [1])?.cost == Cost { driving: 40, riding: 22 }
   expect both.without(morning, [0, 1]) == Route.empty(van)
+}
+
+test "a party has a route of its own whenever any order of its stops works" (seed: Int, size: u8) {
+  var morning = samples.of_any_kind(seed, 1 + Int(size % 3))
+  morning.house.cars[0] = samples.car("", ["belt booster", "belt toddler", "belt booster toddler"])
+  for edit sibling in morning.house.children { (sibling.party, sibling.drivers) = (0, [0]) }
+
+  party = model.party_of(morning, 0)
+  found = Route.empty(van).with_party_anywhere(morning, party)
+  expect (found is not none) == model.could_join(morning, 0, 0, [], party)
+  if found is some(route) {
+    expect route.order.size == 2 * party.size and model.could_join(morning, 0, 0, route.order, [])
+  }
 }

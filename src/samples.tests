@@ -57,6 +57,16 @@ pub fn along_a_road(children: [Child]) -> Morning {
   Morning { house, drives: List.filled_by(5, a => List.filled_by(5, b => 10 * (a - b).abs())) }
 }
 
+// Siblings Mia and Leo are at schools 1 and 2. The roads to school 2 and back from school 1 are so
+// slow that neither could be taken alone, but going round by both is quick.
+pub fn each_others_shortcut() -> Morning {
+  var morning = along_a_road([child("Mia", 1), child("Leo", 2)])
+  morning.house.children[1].party = 0
+  morning.drives[0][2] = 120
+  morning.drives[1][0] = 120
+  morning
+}
+
 // Reads events such as "AaBb", where A picks up the first child and a drops them off.
 pub fn order(letters: Str) -> List<Event> {
   letters.bytes.map(letter => Event {

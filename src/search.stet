@@ -30,19 +30,29 @@ pub fn best_routes(morning: Morning, rounds: Size) -> List<Route> {
   var rng = random.new(0)
   drafts = lineups(morning.house).map(crews => improve(morning, crews, rounds, edit rng))
   best = drafts.min_by(draft => draft.score()) else return []
-  best.routes.filter(route => not route.order.is_empty())
+  best.routes
+}
+
+fn crews_of(house: Household) -> List<Crew> {
+  var crews = List<Crew>()
+  for at, adult in house.adults {
+    for car in adult.cars { crews.push(Crew { adult: at, car }) }
+  }
+
+  crews
+}
+
+fn can_both_drive(one: Crew, other: Crew) -> Bool {
+  one.adult != other.adult and one.car != other.car
 }
 
 // Lists the ways to put adults in the one or two cars. Since a crew may end up unused, it's only
 // listed alone if no other can go with it.
 fn lineups(house: Household) -> List<List<Crew>> {
-  var crews = List<Crew>(), found = List<List<Crew>>()
-  for at, adult in house.adults {
-    for car in adult.cars { crews.push(Crew { adult: at, car }) }
-  }
-
+  crews = crews_of(house)
+  var found = List<List<Crew>>()
   for crew in crews {
-    partners = crews.filter(other => other.adult != crew.adult and other.car != crew.car)
+    partners = crews.filter(other => can_both_drive(crew, other))
     if partners.is_empty() { found.push([crew]) }
     for partner in partners {
       if crew.adult < partner.adult { found.push([crew, partner]) }
@@ -61,7 +71,7 @@ fn parties_of(house: Household) -> List<Party> {
 fn improve(morning: Morning, crews: [Crew], rounds: Size, edit rng: Rng) -> Draft {
   parties = parties_of(morning.house)
   var current = Draft { routes: crews.map(crew => Route.empty(crew)), waiting: parties }
-  if parties.is_empty() { return current }
+  if parties.is_empty() { return Draft { routes: [], waiting: [] } }
 
   current.replan(morning, 0.0, edit rng)
   var best = current
@@ -78,7 +88,40 @@ fn improve(morning: Morning, crews: [Crew], rounds: Size, edit rng: Rng) -> Draf
 
   // Nobody stays out just because their place was overlooked.
   best.replan(morning, 0.0, edit rng)
+  best.fill_up(morning)
   best
+}
+
+// Frees any crew that has nobody to take, and adds waiting parties until none fits. One pass isn't
+// enough, since a stop that's added for one child can be a shortcut for another.
+fn Draft.fill_up(edit self, morning: Morning) {
+  @routes.retain(route => not route.order.is_empty())
+  @waiting.sort_by(party => -party.size)
+
+  var at = 0
+  while at < @waiting.size {
+    if find_room(morning, edit @routes, @waiting[at]) {
+      _ = @waiting.remove(at)
+      at = 0
+    } else {
+      at += 1
+    }
+  }
+}
+
+// Adds the party to one of the routes, or else gives it a crew that's spare.
+fn find_room(morning: Morning, edit routes: List<Route>, party: Party) -> Bool {
+  for at in 0..routes.size {
+    grown = routes[at].with_party_anywhere(morning, party) else continue
+    routes[at] = grown
+    return true
+  }
+
+  spare =
+    crews_of(morning.house).filter(crew => routes.all(route => can_both_drive(crew, route.crew)))
+  offers = spare.filter_map(crew => Route.empty(crew).with_party_anywhere(morning, party))
+  routes.push(offers.min_by(route => route.cost) else return false)
+  true
 }
 
 fn Draft.score(self) -> Score {

@@ -59,3 +59,55 @@ test "four siblings at different schools get the best run there is" {
     expect (seed, outcome(morning, 300)) == (seed, model.best_possible(morning))
   }
 }
+
+// The cases in which README.md says that a party's place is sure to be found, if it has one.
+fn is_sure(party: Party, others_on_run: Int) -> Bool {
+  match party.size {
+    1 => true
+    2 => others_on_run <= 5
+    3 => others_on_run <= 1
+    4 => others_on_run == 0
+    else => false
+  }
+}
+
+// Lists those parties that were left out, though they fit in a spare car or in a run as it stands.
+fn needlessly_left_out(morning: Morning, rounds: Size) -> List<Party> {
+  routes = best_routes(morning, rounds)
+  var found = List<Party>()
+  for who in 0..morning.house.children.size {
+    party = model.party_of(morning, who)
+    if party[0] != who { continue }
+    if routes.any(route => route.order.any(event => event.child == who)) { continue }
+
+    for adult, driver in morning.house.adults {
+      for car in driver.cars {
+        busy = routes.filter(route => route.crew.adult == adult or route.crew.car == car)
+        if busy.any(route => route.crew != Crew { adult, car }) { continue }
+
+        order = busy.flat_map(route => route.order)
+        if is_sure(party, order.size / 2) and model.could_join(morning, adult, car, order, party) {
+          found.push_unique(party)
+        }
+      }
+    }
+  }
+
+  found
+}
+
+test "however short the search, nobody is left out who would simply fit" (seed: Int, size: u8) {
+  set_time_limit(120s)
+  morning = samples.of_any_kind(seed, 1 + Int(size % 14))
+  expect needlessly_left_out(morning, each(0, 10)) == []
+}
+
+// With no rounds, each of these households once had someone left out.
+test "a place that's still free at the end is filled" {
+  seed = each(1153, 1702, 2133, 2394, 2451, 2755)
+  expect needlessly_left_out(samples.of_any_kind(seed, 3 + seed % 8), 0) == []
+}
+
+test "siblings go together even if neither could go alone" {
+  expect outcome(samples.each_others_shortcut(), 10) == (0, 40)
+}
