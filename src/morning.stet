@@ -25,5 +25,17 @@ pub fn Morning.drive(self, from: Size, to: Size) -> DriveMinutes {
 
 // The least time between stopping at one place and stopping at another.
 pub fn Morning.gap(self, from: Size, to: Size) -> Int {
+  claim result == @least_minutes(from, to)
+
   if from == to { 0 } else { @house.stop_minutes + @drives[from][to] }
+}
+
+// The same for claims, which also have to give an answer for a place that doesn't exist.
+pub spec fn Morning.least_minutes(self, from: Int, to: Int) -> Int {
+  if from == to { 0 } else { @house.stop_minutes + @minutes_driven(from, to) }
+}
+
+pub spec fn Morning.minutes_driven(self, from: Int, to: Int) -> Int {
+  row = @drives.get(from) else return 0
+  if from == to { 0 } else { row.get(to) else 0 }
 }

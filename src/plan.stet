@@ -67,7 +67,7 @@ spec fn can_be_driven(morning: Morning, run: Run) -> Bool {
     }
 }
 
-spec fn is_safe(morning: Morning, runs: [Run], who: Int, ride: Ride) -> Bool {
+pub spec fn is_safe(morning: Morning, runs: [Run], who: Int, ride: Ride) -> Bool {
   child = morning.house.children.get(who) else return false
   run = runs.get(ride.run) else return false
   car = morning.house.cars.get(run.car) else return false
@@ -85,7 +85,7 @@ spec fn is_safe(morning: Morning, runs: [Run], who: Int, ride: Ride) -> Bool {
     and child.gate_opens <= drop_off.time <= child.due_by
 }
 
-spec fn have_own_seats(first: Ride?, second: Ride?) -> Bool {
+pub spec fn have_own_seats(first: Ride?, second: Ride?) -> Bool {
   a = first else return true
   b = second else return true
   if a.run == b.run and a.seat == b.seat { a.off <= b.on or b.off <= a.on } else { true }
@@ -171,7 +171,7 @@ fn check_run(morning: Morning, run: Run) -> Bool {
   true
 }
 
-fn check_ride(morning: Morning, runs: [Run], who: Size, ride: Ride) -> Bool {
+pub fn check_ride(morning: Morning, runs: [Run], who: Size, ride: Ride) -> Bool {
   claim result == is_safe(morning, runs, who, ride)
 
   child = morning.house.children.get(who) else return false
@@ -191,7 +191,7 @@ fn check_ride(morning: Morning, runs: [Run], who: Size, ride: Ride) -> Bool {
   drop_off.time <= pickup.time + child.ride_limit
 }
 
-fn share_a_seat(first: Ride?, second: Ride?) -> Bool {
+pub fn share_a_seat(first: Ride?, second: Ride?) -> Bool {
   claim result == not have_own_seats(first, second)
 
   (some(a), some(b)) = (first, second) else return false

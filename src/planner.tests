@@ -19,3 +19,9 @@ test "whatever the household, the search's plan passes the check" (seed: Int, si
   morning = samples.at_random(seed, Int(size % 11))
   expect make_plan(morning, 15).rides.size == morning.house.children.size
 }
+
+test "so it does for a household of any kind, however short the search" (seed: Int, size: u8) {
+  set_time_limit(120s)
+  morning = samples.of_any_kind(seed, Int(size % 15))
+  expect make_plan(morning, each(0, 10)).rides.size == morning.house.children.size
+}

@@ -1,0 +1,183 @@
+// The plain ways in which a child without a ride could have had one. The rules in plan.stet are all
+// kept by a plan that takes nobody, so the planner holds its plan to this as well.
+//
+// As in plan.stet, each is written twice on purpose.
+import ./clock { Minute }
+import ./morning { Morning }
+import ./plan { Plan, Ride, check_ride, have_own_seats, is_safe, share_a_seat }
+
+// The child travels without siblings, and could have gone without changing anyone else's ride.
+pub spec fn would_have_fitted(plan: Plan, who: Int) -> Bool {
+  children = plan.morning.house.children
+  child = children.get(who) else return false
+  every other, rider in children { other == who or rider.party != child.party }
+    and (could_ride_along(plan, who) or could_have_a_trip(plan, who))
+}
+
+// A run already makes both stops, at the right times, with a suitable seat free between them.
+spec fn could_ride_along(plan: Plan, who: Int) -> Bool {
+  any ride: Ride { is_free_for(plan, who, ride) }
+}
+
+spec fn is_free_for(plan: Plan, who: Int, ride: Ride) -> Bool {
+  is_safe(plan.morning, plan.runs, who, ride)
+    and every other in plan.rides { have_own_seats(ride, other) }
+}
+
+// An adult and a car could take the child straight there, since neither has a run, or else, for a
+// child who starts at home, once their run is over.
+spec fn could_have_a_trip(plan: Plan, who: Int) -> Bool {
+  house = plan.morning.house
+  child = house.children.get(who) else return false
+  is_spare = any adult, driver in house.adults {
+    any car in driver.cars {
+      every run in plan.runs { run.adult != adult and run.car != car }
+        and could_go_straight(plan.morning, who, adult, car, driver.free_from)
+    }
+  }
+
+  is_back = any run in plan.runs {
+    run.stops.last() is some(end)
+      and could_go_straight(plan.morning, who, run.adult, run.car, end.time)
+  }
+
+  is_spare or (child.from == house.home and is_back)
+}
+
+// The adult could leave home no earlier than `since`, take the child and be back in time.
+pub spec fn could_go_straight(
+  morning: Morning,
+  who: Int,
+  adult: Int,
+  car: Int,
+  since: Int,
+) -> Bool {
+  any pickup: Minute {
+    any drop_off: Minute {
+      is_straight_trip(morning, who, adult, car, since, pickup, drop_off)
+    }
+  }
+}
+
+spec fn is_straight_trip(
+  morning: Morning,
+  who: Int,
+  adult: Int,
+  car: Int,
+  since: Int,
+  pickup: Int,
+  drop_off: Int,
+) -> Bool {
+  house = morning.house
+  child = house.children.get(who) else return false
+  driver = house.adults.get(adult) else return false
+  vehicle = house.cars.get(car) else return false
+
+  any approved in child.drivers { approved == adult }
+    and any seat in vehicle.seats { seat.fits.has(child.seat_kind) }
+    and pickup - since >= morning.least_minutes(house.home, child.from)
+    and drop_off - pickup >= morning.least_minutes(child.from, child.to)
+    and driver.back_by - drop_off >= morning.least_minutes(child.to, house.home)
+    and drop_off - pickup <= child.ride_limit
+    and pickup >= child.ready_at
+    and child.gate_opens <= drop_off <= child.due_by
+}
+
+pub fn has_room_for(plan: Plan, who: Size) -> Bool {
+  claim result == would_have_fitted(plan, who)
+
+  children = plan.morning.house.children
+  for other, rider in children {
+    if other != who and rider.party == children[who].party { return false }
+  }
+
+  can_ride_along(plan, who) or can_have_a_trip(plan, who)
+}
+
+fn can_ride_along(plan: Plan, who: Size) -> Bool {
+  claim result == could_ride_along(plan, who)
+
+  for at, run in plan.runs {
+    invariant every ride: Ride {
+      if is_free_for(plan, who, ride) { ride.run >= at }
+    }
+
+    for seat in 0..plan.morning.house.cars[run.car].seats.size {
+      invariant every ride: Ride {
+        if is_free_for(plan, who, ride) and ride.run == at { ride.seat >= seat }
+      }
+
+      if has_free_stretch(plan, who, at, seat) { return true }
+    }
+  }
+
+  false
+}
+
+fn has_free_stretch(plan: Plan, who: Size, run: Size, seat: Size) -> Bool {
+  claim result == any ride: Ride {
+    ride.run == run and ride.seat == seat and is_free_for(plan, who, ride)
+  }
+
+  for off in 0..plan.runs[run].stops.size {
+    invariant every ride: Ride {
+      if ride.run == run and ride.seat == seat and is_free_for(plan, who, ride) { ride.off >= off }
+    }
+
+    for on in 0..off {
+      invariant every free: Ride {
+        if free.run == run
+            and free.seat == seat
+            and free.off == off
+            and is_free_for(plan, who, free) {
+          free.on >= on
+        }
+      }
+
+      ride = Ride { run, seat, on, off }
+      if not check_ride(plan.morning, plan.runs, who, ride) { continue }
+      if not plan.rides.any(other => share_a_seat(ride, other)) { return true }
+    }
+  }
+
+  false
+}
+
+fn can_have_a_trip(plan: Plan, who: Size) -> Bool {
+  claim result == could_have_a_trip(plan, who)
+
+  house = plan.morning.house
+  is_from_home = house.children[who].from == house.home
+  for adult, driver in house.adults {
+    for car in driver.cars {
+      if plan.runs.any(run => run.adult == adult or run.car == car) { continue }
+      if can_go_straight(plan.morning, who, adult, car, driver.free_from) { return true }
+    }
+  }
+
+  is_from_home and plan.runs.any(run => {
+    can_go_straight(plan.morning, who, run.adult, run.car, run.stops[run.stops.size - 1].time)
+  })
+}
+
+pub fn can_go_straight(morning: Morning, who: Size, adult: Size, car: Size, since: Minute) -> Bool {
+  claim result == could_go_straight(morning, who, adult, car, since)
+
+  house = morning.house
+  child = house.children[who]
+  back_by = house.adults[adult].back_by
+  has_seat = house.cars[car].seats.any(seat => seat.fits.has(child.seat_kind))
+  ride = morning.gap(child.from, child.to)
+  first_pickup = max(child.ready_at, since + morning.gap(house.home, child.from))
+  drop_off = max(first_pickup + ride, child.gate_opens)
+  fits = has_seat
+    and child.drivers.has(adult)
+    and ride <= child.ride_limit
+    and drop_off <= min(child.due_by, back_by - morning.gap(child.to, house.home))
+
+  prove if fits {
+    is_straight_trip(morning, who, adult, car, since, drop_off - ride, drop_off)
+  }
+
+  fits
+}

@@ -1,0 +1,55 @@
+import ./household { Child }
+import ./model
+import ./plan { Proposal, Run, Stop }
+import ./samples { along_a_road, at, child }
+
+// Asks about a second child, when Ann takes Mia to school 1 in the van and is home at 08:12.
+fn has_room_beside_mia(second: Child) -> Bool {
+  stops: List<Stop> = [
+    Stop { place: 0, time: at(7, 48) },
+    Stop { place: 1, time: at(8, 0) },
+    Stop { place: 0, time: at(8, 12) },
+  ]
+
+  morning = along_a_road([Child { ..child("Mia", 1), seat_kind: "booster" }, second])
+  rides: List<Ride?> = [Ride { run: 0, seat: 0, on: 0, off: 1 }, none]
+  proposal = Proposal { runs: [Run { adult: 0, car: 0, stops }], rides }
+  has_room_for(Plan.checked(morning, proposal) else panic("a sound plan"), 1)
+}
+
+fn taking_nobody(morning: Morning) -> Plan {
+  rides: List<Ride?> = List.filled(morning.house.children.size, none)
+  Plan.checked(morning, Proposal { runs: [], rides }) else panic("it keeps the rules")
+}
+
+test "a free seat on a journey that's made anyway is noticed" {
+  leo = Child { ..child("Leo", 1), drivers: [0], due_by: at(8, 0) }
+  expect has_room_beside_mia(leo)
+  expect not has_room_beside_mia(Child { ..leo, seat_kind: "booster" })
+  expect not has_room_beside_mia(Child { ..leo, ready_at: at(7, 49) })
+}
+
+test "an adult and a car with no run are noticed" {
+  leo = Child { ..child("Leo", 2), due_by: at(8, 0) }
+  expect has_room_beside_mia(leo)
+  expect not has_room_beside_mia(Child { ..leo, drivers: [0] })
+  expect not has_room_beside_mia(Child { ..leo, seat_kind: "toddler" })
+}
+
+test "time for another trip after a run is noticed" {
+  leo = Child { ..child("Leo", 2), drivers: [0], due_by: at(8, 34) }
+  expect has_room_beside_mia(leo)
+  expect not has_room_beside_mia(Child { ..leo, due_by: at(8, 33) })
+}
+
+test "a plan that takes nobody is caught if a child without siblings could go" (seed: Int) {
+  morning = samples.of_any_kind(seed, 6)
+  plan = taking_nobody(morning)
+  for who in 0..6 {
+    could_go = any adult, driver in morning.house.adults {
+      any car in driver.cars { model.could_join(morning, adult, car, [], [who]) }
+    }
+
+    expect has_room_for(plan, who) == (could_go and model.party_of(morning, who) == [who])
+  }
+}
