@@ -1,6 +1,9 @@
 // Works out why a child has no ride, by trying them with everyone else left at home.
+import ./household { Household }
 import ./morning { Morning }
+import ./plan { Plan }
 import ./route { Crew, Route }
+import ./spare_room { can_go_straight, could_go_straight }
 
 pub type Obstacle =
   | no_driver  // Nobody who's approved may drive a car.
@@ -13,26 +16,79 @@ pub type Obstacle =
   | not_together  // Each sibling could go alone, but no run was found for them all.
   | crowded_out  // They could go, but no plan was found that takes the others too.
 
-pub fn obstacle_for(morning: Morning, who: Size) -> Obstacle {
-  if obstacle_alone(morning, who) is some(own) { return own }
+// What each obstacle tells the family. Whether a run "was found" rests on the search, so that part
+// is only tested.
+pub spec fn is_true_of(morning: Morning, who: Int, obstacle: Obstacle) -> Bool {
+  house = morning.house
+  child = house.children.get(who) else return false
+  direct = morning.least_minutes(child.from, child.to)
+  match obstacle {
+    :no_driver => every adult in child.drivers { cars_of(house, adult).size == 0 }
+    :no_seat => every adult in child.drivers {
+      every car in cars_of(house, adult) { not has_seat(house, car, child.seat_kind) }
+    }
+    :too_far(minutes) => minutes == direct and direct > child.ride_limit
+    :ready_too_late(minutes) => minutes == direct and child.ready_at + direct > child.due_by
+    :no_driver_free => not could_go_alone(morning, who)
+    :sibling(other) =>
+      other != who and are_siblings(house, who, other) and not could_go_alone(morning, other)
+    :no_shared_driver => every adult in child.drivers {
+      any other, rider in house.children {
+        are_siblings(house, who, other) and not rider.drivers.has(adult)
+      }
+    }
+    :not_together => every other in 0..house.children.size {
+      if are_siblings(house, who, other) { could_go_alone(morning, other) }
+    }
+    :crowded_out => true
+  }
+}
 
-  children = morning.house.children
+spec fn cars_of(house: Household, adult: Int) -> [Size] {
+  driver = house.adults.get(adult) else return []
+  driver.cars
+}
+
+spec fn has_seat(house: Household, car: Int, kind: Text) -> Bool {
+  house.cars.get(car) is some(vehicle) and any seat in vehicle.seats { seat.fits.has(kind) }
+}
+
+// A child counts as their own sibling.
+pub spec fn are_siblings(house: Household, a: Int, b: Int) -> Bool {
+  house.children.get(a) is some(first)
+    and house.children.get(b) is some(second)
+    and first.party == second.party
+}
+
+spec fn could_go_alone(morning: Morning, who: Int) -> Bool {
+  any adult, driver in morning.house.adults {
+    any car in driver.cars {
+      could_go_straight(morning, who, adult, car, driver.free_from)
+    }
+  }
+}
+
+pub fn obstacle_for(morning: Morning, who: Size) -> Obstacle {
+  claim is_true_of(morning, who, result)
+
+  // This comes first, since a child who couldn't go alone may fit by way of a sibling's school.
   party = party_of(morning, who)
+  if fits_an_empty_car(morning, who, party) { return :crowded_out }
+  if obstacle_alone(morning, who) is some(own) { return own }
   if party.first_where(other => obstacle_alone(morning, other) is not none) is some(other) {
     return :sibling(other)
   }
 
-  if not children[who].drivers.any(
-    adult => party.all(other => children[other].drivers.has(adult))
-  ) {
-    return :no_shared_driver
-  }
-
-  if fits_an_empty_car(morning, who, party) { :crowded_out } else { :not_together }
+  children = morning.house.children
+  has_shared_driver =
+    children[who].drivers.any(adult => party.all(other => children[other].drivers.has(adult)))
+  if has_shared_driver { :not_together } else { :no_shared_driver }
 }
 
 // The child, and any siblings that they travel with.
 pub fn party_of(morning: Morning, who: Size) -> List<Size> {
+  claim every other: Size { result.has(other) == are_siblings(morning.house, who, other) }
+
   children = morning.house.children
   var party = List<Size>()
   for at, other in children {
@@ -43,7 +99,11 @@ pub fn party_of(morning: Morning, who: Size) -> List<Size> {
 }
 
 fn obstacle_alone(morning: Morning, who: Size) -> Obstacle? {
-  child = morning.house.children[who]
+  claim (result is none) == could_go_alone(morning, who)
+  claim if result is some(obstacle) { is_true_of(morning, who, obstacle) }
+
+  house = morning.house
+  child = house.children[who]
   crews = crews_for(morning, who)
   minutes = morning.gap(child.from, child.to)
 
@@ -51,20 +111,41 @@ fn obstacle_alone(morning: Morning, who: Size) -> Obstacle? {
   if not crews.any(crew => route.can_take(morning, crew, who)) { return :no_seat }
   if minutes > child.ride_limit { return :too_far(minutes) }
   if child.ready_at + minutes > child.due_by { return :ready_too_late(minutes) }
-  if not fits_an_empty_car(morning, who, [who]) { return :no_driver_free }
-  none
+  for crew in crews {
+    since = house.adults[crew.adult].free_from
+    if can_go_straight(morning, who, crew.adult, crew.car, since) { return none }
+  }
+
+  :no_driver_free
 }
 
 fn crews_for(morning: Morning, who: Size) -> List<Crew> {
-  house = morning.house
-  house.children[who].drivers.flat_map(adult => house.adults[adult].cars.map(car => Crew {
-    adult,
-    car,
-  }))
+  spec house = morning.house
+  claim every crew in result {
+    house.children[who].drivers.has(crew.adult) and cars_of(house, crew.adult).has(crew.car)
+  }
+
+  claim every adult in house.children[who].drivers {
+    every car in cars_of(house, adult) { result.has(Crew { adult, car }) }
+  }
+
+  var crews = List<Crew>()
+  for adult in morning.house.children[who].drivers {
+    for car in morning.house.adults[adult].cars { crews.push(Crew { adult, car }) }
+  }
+
+  crews
 }
 
 fn fits_an_empty_car(morning: Morning, who: Size, party: [Size]) -> Bool {
   crews_for(morning, who).any(crew => {
-    Route.empty(crew).with_party(morning, party, () => false) is not none
+    Route.empty(crew).with_party_anywhere(morning, party) is not none
   })
+}
+
+// A family that's given one of these reasons needn't look for a better plan, since there's none.
+pub proof fn no_plan_gets_round_it(plan: Plan, who: Size, obstacle: Obstacle) {
+  require obstacle is :no_driver | :no_seat | :no_shared_driver
+  require is_true_of(plan.morning, who, obstacle)
+  claim plan.rides[who] is none
 }

@@ -1,4 +1,5 @@
 import ./household { Child }
+import ./model
 import ./samples { along_a_road, at, child }
 
 fn mia() -> Child { child("Mia", 2) }
@@ -33,4 +34,54 @@ test "siblings are told what keeps them from going together" {
     == :no_shared_driver
   expect with_sibling(toddler, toddler) == :not_together
   expect with_sibling(toddler, mia()) == :crowded_out
+}
+
+test "a sibling isn't blamed for a ride that they could make together" {
+  expect obstacle_for(samples.each_others_shortcut(), each(0, 1)) == :crowded_out
+}
+
+// Says whether anyone could take just these children, by trying every order of their stops.
+fn could_go(morning: Morning, party: [Size]) -> Bool {
+  any adult, driver in morning.house.adults {
+    any car in driver.cars { model.could_join(morning, adult, car, [], party) }
+  }
+}
+
+// The proof doesn't cover what the route search finds, or which of several true reasons is given.
+fn model_obstacle(morning: Morning, who: Size) -> Obstacle {
+  house = morning.house
+  rider = house.children[who]
+  party = model.party_of(morning, who)
+  if could_go(morning, party) { return :crowded_out }
+
+  cars = rider.drivers.flat_map(adult => house.adults[adult].cars)
+  kinds = cars.flat_map(car => house.cars[car].seats).flat_map(seat => seat.fits)
+  minutes = house.stop_minutes + morning.drives[rider.from][rider.to]
+  if cars.is_empty() { return :no_driver }
+  if not kinds.has(rider.seat_kind) { return :no_seat }
+  if minutes > rider.ride_limit { return :too_far(minutes) }
+  if minutes > rider.due_by - rider.ready_at { return :ready_too_late(minutes) }
+  if not could_go(morning, [who]) { return :no_driver_free }
+  if party.first_where(other => not could_go(morning, [other])) is some(other) {
+    return :sibling(other)
+  }
+
+  shared =
+    rider.drivers.filter(adult => party.all(other => house.children[other].drivers.has(adult)))
+  if shared.is_empty() { :no_shared_driver } else { :not_together }
+}
+
+test "each reason is the one that trying every plan gives" {
+  set_time_limit(120s)
+  var kinds_seen = Set<Text>()
+  for seed in 0..600 {
+    morning = samples.of_any_kind(seed, 1 + seed % 4)
+    for who in 0..morning.house.children.size {
+      reason = obstacle_for(morning, who)
+      expect (seed, who, reason) == (seed, who, model_obstacle(morning, who))
+      _ = kinds_seen.add("{reason}".cut('(').0)
+    }
+  }
+
+  expect kinds_seen.size == 9
 }
