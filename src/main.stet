@@ -24,12 +24,22 @@ const went_wrong: u8 = 3
 data Failure { exit_code: u8, message: Text }
 
 fn print(text: Str) {
+  claim if succeeds { io.write_stdout(text) returned _ }
+
   io.write_stdout(text) catch e {
     fail Failure { exit_code: went_wrong, message: "the output is incomplete: {e}" }
   }
 }
 
 fn read_morning(file: cli.File) -> Morning {
+  claim if succeeds {
+    any io.read(path) returned source {
+      path == file.path() and any household_file.read(given) returned house {
+        given == source and identical(house, result.house)
+      }
+    }
+  }
+
   source = io.read(file.path()) catch e { fail Failure { exit_code: bad_input, message: "{e}" } }
   house = household_file.read(source) catch e {
     fail Failure { exit_code: bad_input, message: e.message }
@@ -44,6 +54,27 @@ fn read_morning(file: cli.File) -> Morning {
 }
 
 fn run(options: Options) -> u8 {
+  // The plan is for the household that was read.
+  claim before planner.make_plan(morning, _) {
+    any read_morning(file) returned found {
+      file == options.household and identical(found, morning)
+    }
+  }
+
+  // The first thing printed names every missing ride, whatever goes wrong afterward.
+  claim before print(page) {
+    print called or any planner.make_plan returned plan { report.names_missing_rides(page, plan) }
+  }
+
+  claim never uses Stdout except [print]
+  claim planner.make_plan.calls.size <= 1
+
+  claim if succeeds {
+    print returned _ and any planner.make_plan returned plan {
+      result == if any ride in plan.rides { ride is none } { 1 } else { 0 }
+    }
+  }
+
   morning = read_morning(options.household)
   plan = planner.make_plan(morning, options.rounds)
 

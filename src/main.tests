@@ -53,6 +53,19 @@ test "if the old planner fails, the runs are still printed" with scenarios {
   })
 }
 
+test "a missing ride is still named if the old planner fails" with scenarios {
+  OldModule.plan.answer_next(glue.LibraryError { message: "KeyError" })
+  run_on(family.replace(`minutes": 35`, `minutes": 15`), "family.json --rounds 20", ran => {
+    expect ran.exit_code == 3 and ran.stdout.starts_with("NOT ARRANGED\n  Kai has no ride")
+  })
+}
+
+test "a mistake in the command line is refused" with scenarios {
+  run_on(family, each("", "family.json --rounds -1"), ran => {
+    expect ran.exit_code == 2 and ran.stdout == "" and ran.stderr.starts_with("school-runs")
+  })
+}
+
 test "if the drives can't be timed, nothing is planned" with scenarios {
   OldModule.time_drives.answer_next(glue.LibraryError { message: "KeyError" })
   run_on(family, "family.json", ran => {

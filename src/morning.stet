@@ -9,6 +9,8 @@ pub data NotTimed { why: Text }
 
 // Has the old module time the drives.
 pub fn Morning.timed(take house: Household) -> Morning {
+  claim if succeeds { identical(result.house, old house) }
+
   drives = OldModule.time_drives(house) catch e { fail NotTimed { why: e.message } }
   count = house.places.size
   if drives.size != count or drives.any(row => row.size != count) {

@@ -1,14 +1,42 @@
 // Words a plan for the family: each adult's run, and the rides that couldn't be arranged.
 import unicode
 import ./clock
+import ./household { Household }
 import ./morning { Morning }
 import ./obstacles
 import ./plan { Plan, Run }
 
+// If any ride wasn't arranged, the page begins by saying so, and names each such child and ride.
+pub spec fn names_missing_rides(page: [u8], plan: Plan) -> Bool {
+  every who, ride in plan.rides {
+    if ride is none {
+      page.starts_with("NOT ARRANGED\n") and page.contains(notice(plan.morning.house, who))
+    }
+  }
+}
+
+spec fn notice(house: Household, who: Int) -> [u8] {
+  child = house.children.get(who) else return []
+  from = house.places.get(child.from) else return []
+  to = house.places.get(child.to) else return []
+  "  {child.name} has no ride from {from.name} to {to.name}"
+}
+
 // Rides that weren't arranged come first, where they can't be missed.
 pub fn describe(plan: Plan) -> Text {
+  claim names_missing_rides(result, plan)
+
+  runs = describe_runs(plan)
+  if not plan.rides.has(none) { return runs }
+
+  missing = unarranged(plan)
+  rest = if runs.is_empty() { "" } else { "\n{runs}" }
+  proof adding_loses_nothing(missing, rest)
+  missing + rest
+}
+
+fn describe_runs(plan: Plan) -> Text {
   var sections = List<Text>()
-  if plan.rides.has(none) { sections.push(unarranged(plan)) }
   for at, adult in plan.morning.house.adults {
     sections.push(match plan.runs.find_where(run => run.adult == at) {
       some(run) => describe_run(plan, run)
@@ -78,16 +106,41 @@ fn jobs_at(plan: Plan, which: Size, stop: Size) -> List<Text> {
 }
 
 fn unarranged(plan: Plan) -> Text {
+  claim names_missing_rides(result, plan)
+
   house = plan.morning.house
   var text = "NOT ARRANGED\n"
   for who, child in house.children {
+    invariant text.starts_with("NOT ARRANGED\n")
+    invariant every done in 0..who {
+      if plan.rides[done] is none { text.contains(notice(house, done)) }
+    }
+
     if plan.rides[who] is not none { continue }
-    text.add("  {child.name} has no ride from {house.places[child.from].name} ")
-    text.add("to {house.places[child.to].name}, due by {clock.show(child.due_by)}.\n")
-    text.add("    {explain(plan.morning, who)}.\n")
+    (from, to) = (house.places[child.from].name, house.places[child.to].name)
+    named = "  {child.name} has no ride from {from} to {to}"
+    details = ", due by {clock.show(child.due_by)}.\n    {explain(plan.morning, who)}.\n"
+    proof adding_loses_nothing(text, named)
+    text.add(named)
+    proof adding_loses_nothing(text, details)
+    text.add(details)
   }
 
   text
+}
+
+proof fn adding_loses_nothing(page: [u8], more: [u8]) {
+  claim (page + more).contains(more)
+  claim every words: [u8] {
+    if page.contains(words) { (page + more).contains(words) }
+  }
+
+  prove appears_at(page + more, more, page.size)
+  prove every words: [u8] {
+    every at in 0..page.size + 1 {
+      if appears_at(page, words, at) { appears_at(page + more, words, at) }
+    }
+  }
 }
 
 fn explain(morning: Morning, who: Size) -> Text {

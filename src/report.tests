@@ -36,6 +36,53 @@ test "rides that weren't arranged come first, with their reasons" {
     """
 }
 
+fn reason_for_mia(children: [Child], are_siblings: Bool = false) -> Text {
+  var morning = along_a_road(children)
+  if are_siblings { morning.house.children[1].party = 0 }
+  explain(morning, 0)
+}
+
+test "each reason is put in its own words" {
+  mia = child("Mia", 2)
+  leo = Child { ..mia, name: "Leo", seat_kind: "toddler", drivers: [1] }
+  expect reason_for_mia([Child { ..mia, drivers: [] }]) == "No approved driver has a car to drive"
+  expect reason_for_mia([Child { ..mia, seat_kind: "cot" }])
+    == `No car that an approved driver may use has a seat that fits "cot"`
+  expect reason_for_mia([Child { ..mia, ready_at: at(8, 39) }])
+    == "Going straight there takes 22 minutes, and Mia isn't ready until 08:39"
+  expect reason_for_mia([Child { ..mia, gate_opens: at(9, 39), due_by: at(11, 0) }])
+    == "No approved driver with a suitable car is free for long enough at that time"
+  expect reason_for_mia([Child { ..mia, drivers: [0] }, leo], true)
+    == "Mia and Leo travel together, and no one driver is approved for each of them"
+  expect reason_for_mia([Child { ..mia, seat_kind: "toddler" }, leo], true)
+    == "Mia and Leo could go separately, but no run was found that takes them together"
+  expect reason_for_mia([mia, leo], true)
+    == "Mia and Leo could go if others stayed behind, but no plan was found for everyone"
+}
+
+// The proof doesn't say that nobody else is named, or what follows each name.
+test "just the missing rides are listed, each with its own reason" (seed: Int, size: u8) {
+  set_time_limit(120s)
+  morning = samples.of_any_kind(seed, Int(size % 10))
+  plan = planner.make_plan(morning, 5)
+  var expected = List<Text>()
+  for who, rider in morning.house.children {
+    if plan.rides[who] is not none { continue }
+    (from, to) = (morning.house.places[rider.from].name, morning.house.places[rider.to].name)
+    due = clock.show(rider.due_by)
+    expected.push("  {rider.name} has no ride from {from} to {to}, due by {due}.")
+    expected.push("    {explain(morning, who)}.")
+  }
+
+  (opening, rest) = describe(plan).cut_text("\n\n")
+  if expected.is_empty() {
+    expect not describe(plan).contains("NOT ARRANGED") and not describe(plan).contains("no ride")
+  } else {
+    expect opening == "NOT ARRANGED\n" + expected.join("\n")
+    expect rest is some(runs) and not runs.contains("no ride")
+  }
+}
+
 // Reads the page as a family would, since the plan's check doesn't cover its wording.
 test "each child is printed once, at the plan's times or as having no ride" (seed: Int, size: u8) {
   morning = samples.at_random(seed, Int(size % 10))

@@ -26,3 +26,11 @@ grep -q 'Ruth has no run' out
 
 expect_exit 2 missing.json
 grep -q 'no such file or folder' err
+
+# A page that couldn't be written mustn't look like a morning that's arranged.
+if [ -w /dev/full ]; then
+  code=0
+  "$PROGRAM" "$examples/family.json" > /dev/full 2> err || code=$?
+  [ "$code" = 3 ] || { echo "lost output: exit code $code, not 3: $(cat err)"; exit 1; }
+  grep -q 'the output is incomplete' err
+fi
