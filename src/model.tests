@@ -8,6 +8,14 @@ fn place_of(morning: Morning, event: Event) -> Size {
   if event.action is :pick_up { child.from } else { child.to }
 }
 
+pub fn driving(morning: Morning, order: [Event]) -> Int {
+  home = morning.house.home
+  places = [home] + order.map(event => place_of(morning, event)) + [home]
+  var total = 0
+  for at in 1..places.size { total += morning.drives[places[at - 1]][places[at]] }
+  total
+}
+
 // Says that moment `later` is at most `most` minutes after moment `earlier`.
 pub data Bound { earlier: Size, later: Size, most: Int }
 
@@ -155,16 +163,13 @@ fn explore(morning: Morning, adult: Size, car: Size, order: [Event], edit least:
   house = morning.house
   on = order.filter(event => event.action is :pick_up).map(event => event.child)
   if order.size == 2 * on.size {
-    places = [house.home] + order.map(event => place_of(morning, event)) + [house.home]
-    var driving = 0
-    for at in 1..places.size { driving += morning.drives[places[at - 1]][places[at]] }
-
+    minutes = driving(morning, order)
     taken = on.sum(who => 1 << who)
-    if driving < (least.get(taken) else Int.max_value())
+    if minutes < (least.get(taken) else Int.max_value())
         and siblings_stay_together(morning, order)
         and can_be_timed(morning, adult, order)
         and can_be_seated(morning, car, order) {
-      least[taken] = driving
+      least[taken] = minutes
     }
   }
 

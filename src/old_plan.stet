@@ -1,5 +1,6 @@
 // What the old module would have planned, measured by the same rules as the new plan.
 import ./events { Event }
+import ./household { Household }
 import ./morning { Morning }
 import ./old_module { OldModule, OldRun }
 import ./seating
@@ -18,28 +19,59 @@ pub data OldPlan { driving: Int, rides: List<OldRide?>, faults: List<Fault> }
 
 pub data NoOldPlan { why: Text }
 
+// The faults name each ride that's over its limit or has the wrong driver, and no other ride.
+spec fn blames_the_right_rides(house: Household, rides: [OldRide?], faults: [Fault]) -> Bool {
+  rides.size <= house.children.size
+    and every who, entry in rides {
+      if entry is some(ride) {
+        (ride.minutes <= house.children[who].ride_limit or faults.has(:too_long(who, ride.minutes)))
+          and (house.children[who].drivers.has(ride.adult)
+            or faults.has(:not_approved(who, ride.adult)))
+      }
+    }
+    and every fault in faults {
+      match fault {
+        :too_long(who, minutes) => who < rides.size
+          and rides[who]?.minutes == minutes
+          and minutes > house.children[who].ride_limit
+        :not_approved(who, adult) => who < rides.size
+          and rides[who]?.adult == adult
+          and not house.children[who].drivers.has(adult)
+        :no_seats(_) | :split(_) => true
+      }
+    }
+}
+
 pub fn OldPlan.of(morning: Morning) -> OldPlan {
+  claim if succeeds {
+    result.rides.size == morning.house.children.size
+      and blames_the_right_rides(morning.house, result.rides, result.faults)
+  }
+
   house = morning.house
   runs = OldModule.plan(house, morning.drives) catch e { fail NoOldPlan { why: e.message } }
   rides = rides_in(morning, runs) else fail NoOldPlan { why: "its stops don't make sense" }
 
   var driving = 0, faults = List<Fault>(), split = Set<Size>()
   for run in runs {
+    invariant every fault in faults { fault is :no_seats(_) }
+
     order = run.stops.map(stop => {
       Event { child: stop.child, action: if stop.is_pickup { :pick_up } else { :drop_off } }
     })
 
     driving += events.driving(morning, order)
     split.extend(events.split_parties(house, order))
-    if seating.seats(house, house.cars[run.car], order) is none { faults.push(:no_seats(run.car)) }
+    split.extend(partly_taken(house, order))
+    if seating.seats(house, house.cars[run.car], order) is none {
+      faults.push_unique(:no_seats(run.car))
+    }
   }
 
-  var first_of = Map<Size, Size>()
   for who, child in house.children {
-    first = first_of.get_or_insert(child.party, who)
-    if split.has(child.party) or rides[who]?.adult != rides[first]?.adult {
-      faults.push_unique(:split(first))
-    }
+    invariant blames_the_right_rides(house, rides[..who], faults)
+
+    if split.swap_remove(child.party) { faults.push(:split(who)) }
 
     ride = rides[who] else continue
     if not child.drivers.has(ride.adult) { faults.push(:not_approved(who, ride.adult)) }
@@ -47,6 +79,18 @@ pub fn OldPlan.of(morning: Morning) -> OldPlan {
   }
 
   OldPlan { driving, rides, faults }
+}
+
+// Lists the parties that have some of their children among these events, but not all.
+fn partly_taken(house: Household, order: [Event]) -> List<Size> {
+  taken = Set.of(order.map(event => event.child))
+  parties = Set.of(order.map(event => house.children[event.child].party))
+  var found = List<Size>()
+  for who, child in house.children {
+    if parties.has(child.party) and not taken.has(who) { found.push(child.party) }
+  }
+
+  found
 }
 
 // Returns none unless Python's answer names only what exists, and picks each of its children up

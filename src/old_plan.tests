@@ -1,3 +1,4 @@
+import random
 import ./household { Child }
 import ./model
 import ./old_module { OldStop }
@@ -92,4 +93,84 @@ test "under the same rules, the search never does worse than insertion, and usua
   }
 
   expect wins > 20
+}
+
+test "siblings on two runs are split, even if one adult drives both" {
+  var morning = along_a_road([child("Mia", 1), child("Leo", 1)])
+  morning.house.children[1].party = 0
+  OldModule.plan.answer_next(List.filled_by(2, who => OldRun {
+    adult: 0,
+    car: 0,
+    stops: [
+      OldStop { child: who, is_pickup: true, time: 470 + 30 * who },
+      OldStop { child: who, is_pickup: false, time: 482 + 30 * who },
+    ],
+  }))
+
+  expect OldPlan.of(morning).faults == [:split(0)]
+}
+
+// Works out from the rules what OldPlan.of should make of these runs.
+fn expect_measured(morning: Morning, runs: [OldRun], measured: OldPlan) {
+  house = morning.house
+  var rides: List<OldRide?> = List.filled(house.children.size, none)
+  var driving = 0, faults = Set<Fault>()
+  for run in runs {
+    order = run.stops.map(stop => {
+      Event { child: stop.child, action: if stop.is_pickup { :pick_up } else { :drop_off } }
+    })
+
+    driving += model.driving(morning, order)
+    if not model.can_be_seated(morning, run.car, order) { _ = faults.add(:no_seats(run.car)) }
+    for who, rider in house.children {
+      [on, off] = run.stops.filter(stop => stop.child == who) else continue
+      minutes = off.time - on.time
+      rides[who] = OldRide { adult: run.adult, minutes }
+      if minutes > rider.ride_limit { _ = faults.add(:too_long(who, minutes)) }
+      if not rider.drivers.has(run.adult) { _ = faults.add(:not_approved(who, run.adult)) }
+
+      // With everyone else counted as alone, the model speaks of just this party.
+      party = model.party_of(morning, who)
+      var only_them = copy morning
+      for other in 0..house.children.size {
+        only_them.house.children[other].party = if party.has(other) { 0 } else { other + 1 }
+      }
+
+      is_whole = party.all(other => run.stops.any(stop => stop.child == other))
+      if not is_whole or not model.siblings_stay_together(only_them, order) {
+        _ = faults.add(:split(party[0]))
+      }
+    }
+  }
+
+  expect measured.driving == driving and measured.rides == rides
+  expect Set.of(measured.faults) == faults and measured.faults.size == faults.size
+}
+
+test "the old module's plan is measured by the rules" (seed: Int, size: u8) {
+  morning = samples.of_any_kind(seed, Int(size % 9))
+  expect_measured(morning, OldModule.plan(morning.house, morning.drives), OldPlan.of(morning))
+}
+
+// The family's real module may plan in ways that its stand-in never does.
+test "so is any other plan that it might give" (seed: Int, size: u8) {
+  count = Int(size % 8)
+  var rng = random.new(seed), time = 0
+  morning = samples.of_any_kind(seed, count)
+  var runs = List.filled_by(3, _ => OldRun {
+    adult: rng.below(morning.house.adults.size),
+    car: rng.below(morning.house.cars.size),
+    stops: [],
+  })
+
+  // Most children are on the first run, and some are on none.
+  run_of = List.filled_by(count, _ => max(rng.below(8) - 4, 0))
+  for event in samples.shuffled_order(seed, count) {
+    time += rng.below(20)
+    edit run = runs.get(run_of[event.child]) else continue
+    run.stops.push(OldStop { child: event.child, is_pickup: event.action is :pick_up, time })
+  }
+
+  OldModule.plan.answer_next(runs)
+  expect_measured(morning, runs, OldPlan.of(morning))
 }
