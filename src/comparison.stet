@@ -22,26 +22,51 @@ pub fn describe(plan: Plan, before: OldPlan) -> Text {
 }
 
 fn rows(plan: Plan, before: OldPlan) -> List<List<Text>> {
-  driving = plan.runs.sum(run => report.driving(plan.morning, run))
   var table_rows: List<List<Text>> = [
     ["", "Old", "New", "Change", "Limit"],
-    row("Driving", before.driving, driving),
+    row("Driving", before.driving, all_driving(plan)),
   ]
 
-  var old_total = 0, new_total = 0
   for who, child in plan.morning.house.children {
     (was, now) = (before.rides[who]?.minutes, ride_minutes(plan, who))
     table_rows.push(row("{child.name}'s ride", was, now) + ["{child.ride_limit}"])
+  }
 
-    // Otherwise, leaving a child out would look like a saving.
-    if was is some(old_minutes) and now is some(new_minutes) {
-      old_total += old_minutes
-      new_total += new_minutes
+  (old_total, new_total) = all_rides(plan, before)
+  table_rows.push(row("All rides", old_total, new_total))
+  table_rows
+}
+
+fn all_driving(plan: Plan) -> Int {
+  claim result == plan.runs.sum(run => report.time_at_the_wheel(plan.morning, run.stops))
+
+  var total = 0
+  for run in plan.runs { total += report.driving(plan.morning, run) }
+  total
+}
+
+// The child's minutes in the old plan and in the new, or zeros unless both take them.
+spec fn counted(plan: Plan, before: OldPlan, who: Int) -> (Int, Int) {
+  some(some(was)) = before.rides.get(who) else return (0, 0)
+  now = time_in_car(plan, who) else return (0, 0)
+  (was.minutes, now)
+}
+
+// Adds up the old rides and the new. It only counts children who are in both plans, or else leaving
+// a child out would look like a saving.
+fn all_rides(plan: Plan, before: OldPlan) -> (Int, Int) {
+  claim result.0 == range_list(0, plan.rides.size).sum(who => counted(plan, before, who).0)
+  claim result.1 == range_list(0, plan.rides.size).sum(who => counted(plan, before, who).1)
+
+  var old_total = 0, new_total = 0
+  for who in 0..plan.rides.size {
+    if before.rides[who] is some(was) and ride_minutes(plan, who) is some(now) {
+      old_total += was.minutes
+      new_total += now
     }
   }
 
-  table_rows.push(row("All rides", old_total, new_total))
-  table_rows
+  (old_total, new_total)
 }
 
 fn row(label: Str, was: Int?, now: Int?) -> List<Text> {
@@ -57,7 +82,18 @@ fn cell(minutes: Int?) -> Text {
   if minutes is some(count) { "{count}" } else { "no ride" }
 }
 
+spec fn time_in_car(plan: Plan, who: Int) -> Int? {
+  some(some(ride)) = plan.rides.get(who) else return none
+  run = plan.runs.get(ride.run) else return none
+  pickup = run.stops.get(ride.on) else return none
+  drop_off = run.stops.get(ride.off) else return none
+  drop_off.time - pickup.time
+}
+
 fn ride_minutes(plan: Plan, who: Size) -> Int? {
+  claim result == time_in_car(plan, who)
+  claim if result is some(minutes) { minutes <= plan.morning.house.children[who].ride_limit }
+
   ride = try plan.rides[who]
   stops = plan.runs[ride.run].stops
   stops[ride.off].time - stops[ride.on].time

@@ -39,3 +39,56 @@ test "each kind of fault names who it's about" {
   expect describe_fault(morning, :not_approved(0, 1)) == "Bob isn't approved to drive Mia"
   expect describe_fault(morning, :no_seats(1)) == "Not every child in the mini has a suitable seat"
 }
+
+// The proofs stop at the numbers, so this checks that each lands in its own row and column.
+test "the table and the faults are printed as they were worked out" (seed: Int, size: u8) {
+  set_time_limit(120s)
+  morning = samples.of_any_kind(seed, Int(size % 10))
+  (plan, before) = (planner.make_plan(morning, 5), OldPlan.of(morning))
+
+  var driving = 0
+  for run in plan.runs {
+    for at in 1..run.stops.size {
+      driving += morning.drives[run.stops[at - 1].place][run.stops[at].place]
+    }
+  }
+
+  var expected: List<Text> = [
+    "Compared with the old plan, in minutes",
+    "Old New Change Limit",
+    "Driving {figures(before.driving, driving)}",
+  ]
+
+  var old_total = 0, new_total = 0, is_different = false
+  for who, rider in morning.house.children {
+    now: Int? = plan.rides[who].map(ride => {
+      plan.runs[ride.run].stops[ride.off].time - plan.runs[ride.run].stops[ride.on].time
+    })
+
+    was = before.rides[who]?.minutes
+    if was is some(a) and now is some(b) { (old_total, new_total) = (old_total + a, new_total + b) }
+    if (was is none) != (now is none) { is_different = true }
+    expected.push("{rider.name}'s ride {figures(was, now)} {rider.ride_limit}")
+  }
+
+  expected.push("All rides {figures(old_total, new_total)}")
+  if is_different {
+    expected.push(`The plans take different children. "All rides" counts those who are in both.`)
+  }
+
+  if not before.faults.is_empty() {
+    expected.extend(["", "The old plan breaks rules that the new one keeps"])
+    for fault in before.faults { expected.push("{describe_fault(morning, fault)}.") }
+  }
+
+  expect describe(plan, before).lines().map(line => line.words().list().join(" ")) == expected
+}
+
+fn figures(was: Int?, now: Int?) -> Text {
+  match (was, now) {
+    (some(a), some(b)) => "{a} {b} {if b > a { "+" } else { "" }}{b - a}"
+    (some(a), none) => "{a} no ride"
+    (none, some(b)) => "no ride {b}"
+    (none, none) => "no ride no ride"
+  }
+}

@@ -22,6 +22,8 @@ pub fn Morning.timed(take house: Household) -> Morning {
 
 // The minutes spent driving from one place to another.
 pub fn Morning.drive(self, from: Size, to: Size) -> DriveMinutes {
+  claim result == @minutes_driven(from, to)
+
   if from == to { 0 } else { @drives[from][to] }
 }
 

@@ -4,7 +4,7 @@ import ./clock
 import ./household { Household }
 import ./morning { Morning }
 import ./obstacles
-import ./plan { Plan, Run }
+import ./plan { Plan, Run, Stop }
 
 // If any ride wasn't arranged, the page begins by saying so, and names each such child and ride.
 pub spec fn names_missing_rides(page: [u8], plan: Plan) -> Bool {
@@ -60,7 +60,20 @@ fn listed(names: [Text]) -> Text {
   "{names[..names.size - 1].join(", ")} and {names[names.size - 1]}"
 }
 
+// The drives between a run's stops, added up, without the time spent at any of them.
+pub spec fn time_at_the_wheel(morning: Morning, stops: [Stop]) -> Int {
+  range_list(1, stops.size).sum(at => {
+    if 1 <= at < stops.size {
+      morning.minutes_driven(stops[at - 1].place, stops[at].place)
+    } else {
+      0
+    }
+  })
+}
+
 pub fn driving(morning: Morning, run: Run) -> Int {
+  claim result == time_at_the_wheel(morning, run.stops)
+
   var total = 0
   for at in 1..run.stops.size {
     total += morning.drive(run.stops[at - 1].place, run.stops[at].place)
