@@ -2,6 +2,8 @@
 import glue
 import server/scenarios { CommandResult, run_command }
 import ./old_module { OldModule }
+import ./page
+import ./samples
 
 const family: Str = embed "../examples/family.json"
 const family_plan: Str = embed "../examples/family.out"
@@ -73,5 +75,20 @@ test "if the drives can't be timed, nothing is planned" with scenarios {
       exit_code: 3,
       stderr: "school-runs: the old module couldn't time the drives: KeyError\n",
     }
+  })
+}
+
+// Every drive is timed in the file, so Python should give back the sample's own times.
+test "from any file to its page, every rule is kept" (seed: Int, size: u8) with scenarios {
+  set_time_limit(120s)
+  morning = samples.of_any_kind(seed, Int(size % 13))
+  run_on(samples.as_file(morning.house), "family.json --rounds 10", ran => {
+    taken = page.expect_safe_runs(morning, ran.stdout)
+    for who, child in morning.house.children {
+      expect ran.stdout.count("  {child.name} has no ride from ") == Int(not taken.has(who))
+    }
+
+    expect ran.exit_code == if taken.size == morning.house.children.size { 0 } else { 1 }
+    expect ran.stderr == ""
   })
 }

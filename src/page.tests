@@ -1,0 +1,106 @@
+// Follows the printed runs as a driver would, and holds them to the rules in NOTES.md. It sees only
+// the page and the household, so it covers all that lies between them.
+import ./clock
+import ./events { Event }
+import ./model
+import ./morning { Morning }
+
+// A line of a run. One that gives no time and place has those of the line above.
+data Row { time: Int, place: Size, job: Text }
+
+data Sitter { child: Size, seat: Size, since: Int }
+
+// Returns the children who are taken.
+pub fn expect_safe_runs(morning: Morning, page: Str) -> List<Size> {
+  house = morning.house
+  sections = page.split_text("\n\n").map(section => section.lines().map(line => "{line}"))
+  var taken = List<Size>(), cars_used = Set<Size>()
+  for adult, driver in house.adults {
+    [lines] = sections.filter(lines => lines[0].starts_with(driver.name))
+      else panic("each adult has one section")
+    if lines == ["{driver.name} has no run."] { continue }
+
+    car = house.cars.find_where(car => lines[0].starts_with("{driver.name}, in {car.name}: "))
+      else panic("a run names its car")
+    expect driver.cars.has(car) and cars_used.add(car)
+
+    rows = read_rows(morning, lines[1..])
+    driving = expect_drivable(morning, adult, rows)
+    expect lines[0].ends_with(": {driving} minutes of driving")
+
+    order = expect_safe_rides(morning, adult, car, rows)
+    riders = order.filter(event => event.action is :pick_up).map(event => event.child)
+    expect riders.all(who => model.party_of(morning, who).all(sibling => riders.has(sibling)))
+    expect model.siblings_stay_together(morning, order)
+    taken.extend(riders)
+  }
+
+  expect Set.of(taken).size == taken.size
+  taken
+}
+
+fn read_rows(morning: Morning, lines: [Text]) -> List<Row> {
+  var rows = List<Row>()
+  for line in lines {
+    cells = line.split_text("  ").map(cell => "{cell.trim()}").filter(cell => not cell.is_empty())
+    rows.push(match cells {
+      [time, name, job] => Row {
+        time: clock.parse(time) else panic("a time"),
+        place: morning.house.places.find_where(place => place.name == name) else panic("a place"),
+        job,
+      }
+      [job] => Row { ..rows[rows.size - 1], job }
+      else => panic("a line has one cell or three")
+    })
+  }
+
+  rows
+}
+
+// Returns the minutes of driving.
+fn expect_drivable(morning: Morning, adult: Size, rows: [Row]) -> Int {
+  house = morning.house
+  (first, last) = (rows[0], rows[rows.size - 1])
+  expect first.place == house.home and first.time >= house.adults[adult].free_from
+  expect last.place == house.home and last.time <= house.adults[adult].back_by
+
+  var driving = 0
+  for at in 1..rows.size {
+    (from, to) = (rows[at - 1], rows[at])
+    minutes = morning.drives[from.place][to.place]
+    expect to.time - from.time
+      >= if from.place == to.place { 0 } else { house.stop_minutes + minutes }
+    driving += minutes
+  }
+
+  driving
+}
+
+// Returns the order in which the children get in and out.
+fn expect_safe_rides(morning: Morning, adult: Size, car: Size, rows: [Row]) -> List<Event> {
+  children = morning.house.children
+  seats = morning.house.cars[car].seats
+  var order = List<Event>(), aboard = List<Sitter>()
+  for at, row in rows {
+    if children.find_where(child => row.job.starts_with("Pick up {child.name} (")) is some(who) {
+      child = children[who]
+      seat = seats.find_where(seat => row.job.ends_with("(seat: {seat.name})")) else panic("a seat")
+      expect row.place == child.from and row.time >= child.ready_at
+      expect child.drivers.has(adult) and seats[seat].fits.has(child.seat_kind)
+      expect not aboard.any(other => other.seat == seat)
+      aboard.push(Sitter { child: who, seat, since: row.time })
+      order.push(Event { child: who, action: :pick_up })
+    } else if children.find_where(child => row.job == "Drop off {child.name}") is some(who) {
+      child = children[who]
+      sitter = aboard.remove(aboard.find_where(other => other.child == who) else panic("aboard"))
+      expect row.place == child.to and child.gate_opens <= row.time <= child.due_by
+      expect row.time - sitter.since <= child.ride_limit
+      order.push(Event { child: who, action: :drop_off })
+    } else {
+      expect (at, row.job) == (0, "Set off") or (at, row.job) == (rows.size - 1, "Back home")
+    }
+  }
+
+  expect aboard.is_empty()
+  order
+}
