@@ -23,6 +23,9 @@
    drive is given less time than it takes, and no adult or car is on two runs.
 6. No child is forgotten: each has a ride, or is named as not having one.
 7. No child is left out whose ride would simply have fitted, in a spare car or in a run as it stands.
+   For siblings, that's as far as the search can try every way (README.md gives the sizes).
+8. The household that's planned for is the one in the file.
+9. What the page says is true: each reason, each total, and each rule that the old plan breaks.
 
 ## Other rules
 - A ride lasts from its pickup's time to its drop-off's, so it includes the stop for getting in.
@@ -30,6 +33,7 @@
 - An adult keeps one car all morning, and a car one adult, but may come home for a second load.
 - Each trip ends as early as it can, which leaves room for traffic. Within that, children are
   picked up as late as they can be.
+- Siblings who could go together are told that they were crowded out, even if one couldn't go alone.
 - Seats are offered in the order that the file lists them.
 - A timed drive counts for the way back too, unless that was timed as well.
 - Names and kinds of seat match whatever their capitals. A field that isn't known is refused.

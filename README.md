@@ -68,23 +68,59 @@ Copy [examples/family.json](examples/family.json) and change it. Times are on th
 | `travel_together` | Optional. Groups of siblings, as lists of names |
 
 ## What's proved, checked and tested
-**Checked on every run.** The search isn't proved. Its plan is checked before it's printed, and the
-command stops with a panic if the check fails. It's **proved** that a plan can't be made without
-keeping these rules, and that the check refuses no plan that keeps them (src/plan.stet):
+All of this takes Python's drive times as true. A proof covers the runs that finish: none says that
+the command can't panic or take too long.
+
+### Checked on every run
+The search isn't proved. Its plan is checked before it's printed, and the command stops with a panic
+if a check fails. It's **proved** that the checks can't be skipped, and that they accept exactly the
+plans that keep these rules (src/plan.stet, src/spare_room.stet):
 - A child with a ride is picked up before being dropped off, at the right places, on one run, by an
   approved driver.
 - They have one suitable seat throughout, and nobody else is in it during their ride.
 - No ride is over its child's limit.
-- Siblings who travel together all go or all stay. They share a run, are all in the car before any
-  gets out, and get in or out at one visit wherever they share a place.
+- Siblings who travel together all go or all stay. They share a run and at least one drive on it,
+  and get in or out at one visit wherever they share a place.
 - Nobody is picked up before they're ready, or dropped off before the gate opens or after they're
   due. Each adult has one run at most, in a car of their own that they may drive, from home to home
   within their hours, with time for each drive.
+- A child who travels without siblings isn't left out if a run already makes their journey with a
+  suitable seat free, or if an adult and a car with no run could take them straight there. Nor is
+  one who starts at home, if a driver is back from their run in time to do so. Groups of siblings,
+  and rides that need a detour, aren't covered by this check.
 
-That takes the household as it was read, and Python's drive times as true. A plan that takes nobody
-would keep these rules too.
+### Proved
+- **Reading** (src/household_file.stet). If a file is accepted, the plan is for the household that
+  it describes: each child's drivers, seat, limit, places, times and siblings, and the cars, adults
+  and timed drives. Each name means exactly one thing. The proof starts from the fields that the
+  JSON library decoded, and leaves out the order of an adult's cars.
+- **Missing rides are named** (src/report.stet, src/main.stet). If a child has no ride, the first
+  thing printed begins NOT ARRANGED, and has their name and where the ride is from and to. Unless
+  something fails, the exit code is 1 if a ride is missing, and 0 if none is.
+- **The reason that's chosen is true** (src/obstacles.stet), when it says that there's no driver, no
+  seat or no driver for all the siblings, that going straight there is too long or too late or fits
+  nobody's hours, that a sibling couldn't go alone, or that siblings could go separately. With no
+  driver, no seat or no shared driver, no plan at all could take the child. "Could go if others
+  stayed behind" and "no run was found" rest on the search, and are only tested.
+- **The totals** (src/comparison.stet). The new plan's driving is the sum of its drives, each ride
+  is its drop-off's time less its pickup's, and "All rides" adds up just the children in both plans.
+- **The old plan's long rides and wrong drivers** (src/old_plan.stet) are all found, with no false
+  ones, given each old ride's driver and minutes. Working those out is only tested.
 
-**Only tested:** reading the file, the Python module, printing the plan and naming those without a
-ride, the reasons given, the comparison, and how good the plan is. In 170 small households the search
-takes as many children, with as little driving, as trying every possible plan does. It isn't certain
-to, so "no plan was found" doesn't mean that none exists.
+### Only tested
+- **The printed page,** apart from the naming of missing rides. For generated files, a test follows
+  the printed runs as a driver would, and holds them to the safety and time rules above. Others
+  check the words of each reason, that only missing rides are listed, and each figure in the table.
+- **That a good file is accepted,** and that a mistake in one is named.
+- **That nobody else is left out who would simply fit.** A test tries each child or group that's
+  left out at every place in the finished runs, and in any spare car, for up to 14 children. The
+  search is built to find any such place for a child alone, for two siblings on a run with up to five
+  others, for three with one other, and for four in a spare car. Beyond that it may miss one.
+- **Which reason is given,** against trying every order of stops, in 600 households.
+- **The old plan's driving, ride times, seats and split siblings,** against a model, for the
+  stand-in's plans and for random ones. Its times aren't checked against gates or adults' hours when
+  the command runs, so a late arrival wouldn't be listed.
+- **The Python module.**
+- **How good the plan is.** In 170 small households the search takes as many children, with as
+  little driving, as trying every possible plan does. It isn't certain to, so "no plan was found"
+  doesn't mean that none exists.

@@ -60,7 +60,6 @@ type Search {
   sitters: List<Size?>,     // The child in each seat.
   chosen: List<Size> = [],  // The seat for each event so far.
   // Events, with sitters that are known to fail there.
-  // Events, with sitters that are known to fail there.
   dead_ends: Set<(Size, List<Size?>)> = Set(),
 }
 
