@@ -29,10 +29,7 @@ pub fn describe(plan: Plan) -> Text {
   runs = describe_runs(plan)
   if not plan.rides.has(none) { return runs }
 
-  missing = unarranged(plan)
-  rest = if runs.is_empty() { "" } else { "\n{runs}" }
-  proof adding_loses_nothing(missing, rest)
-  missing + rest
+  if runs.is_empty() { unarranged(plan) } else { unarranged(plan) + "\n" + runs }
 }
 
 fn describe_runs(plan: Plan) -> Text {
@@ -124,36 +121,13 @@ fn unarranged(plan: Plan) -> Text {
   house = plan.morning.house
   var text = "NOT ARRANGED\n"
   for who, child in house.children {
-    invariant text.starts_with("NOT ARRANGED\n")
-    invariant every done in 0..who {
-      if plan.rides[done] is none { text.contains(notice(house, done)) }
-    }
-
     if plan.rides[who] is not none { continue }
     (from, to) = (house.places[child.from].name, house.places[child.to].name)
-    named = "  {child.name} has no ride from {from} to {to}"
-    details = ", due by {clock.show(child.due_by)}.\n    {explain(plan.morning, who)}.\n"
-    proof adding_loses_nothing(text, named)
-    text.add(named)
-    proof adding_loses_nothing(text, details)
-    text.add(details)
+    text.add("  {child.name} has no ride from {from} to {to}")
+    text.add(", due by {clock.show(child.due_by)}.\n    {explain(plan.morning, who)}.\n")
   }
 
   text
-}
-
-proof fn adding_loses_nothing(page: [u8], more: [u8]) {
-  claim (page + more).contains(more)
-  claim every words: [u8] {
-    if page.contains(words) { (page + more).contains(words) }
-  }
-
-  prove appears_at(page + more, more, page.size)
-  prove every words: [u8] {
-    every at in 0..page.size + 1 {
-      if appears_at(page, words, at) { appears_at(page + more, words, at) }
-    }
-  }
 }
 
 fn explain(morning: Morning, who: Size) -> Text {

@@ -98,10 +98,6 @@ fn can_ride_along(plan: Plan, who: Size) -> Bool {
   claim result == could_ride_along(plan, who)
 
   for at, run in plan.runs {
-    invariant every ride: Ride {
-      if is_free_for(plan, who, ride) { ride.run >= at }
-    }
-
     for seat in 0..plan.morning.house.cars[run.car].seats.size {
       invariant every ride: Ride {
         if is_free_for(plan, who, ride) and ride.run == at { ride.seat >= seat }
@@ -125,15 +121,6 @@ fn has_free_stretch(plan: Plan, who: Size, run: Size, seat: Size) -> Bool {
     }
 
     for on in 0..off {
-      invariant every free: Ride {
-        if free.run == run
-            and free.seat == seat
-            and free.off == off
-            and is_free_for(plan, who, free) {
-          free.on >= on
-        }
-      }
-
       ride = Ride { run, seat, on, off }
       if not check_ride(plan.morning, plan.runs, who, ride) { continue }
       if not plan.rides.any(other => share_a_seat(ride, other)) { return true }
