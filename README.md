@@ -112,10 +112,10 @@ plans that keep these rules (src/plan.stet, src/spare_room.stet):
   the printed runs as a driver would, and holds them to the safety and time rules above. Others
   check the words of each reason, that only missing rides are listed, and each figure in the table.
 - **That a good file is accepted,** and that a mistake in one is named.
-- **That nobody else is left out who would simply fit.** A test tries each child or group that's
-  left out at every place in the finished runs, and in any spare car, for up to 14 children. The
-  search is built to find any such place for a child alone, for two siblings on a run with up to five
-  others, for three with one other, and for four in a spare car. Beyond that it may miss one.
+- **That nobody else is left out who would simply fit.** The search is built to find any place in a
+  spare car or a finished run for a child alone, for two siblings on a run with up to five others,
+  for three with one other, and for four in a spare car. A test tries every such place, in households
+  of up to 14 children. Beyond those sizes of group and run, the search may miss one.
 - **Which reason is given,** against trying every order of stops, in 600 households.
 - **The old plan's driving, ride times, seats and split siblings,** against a model, for the
   stand-in's plans and for random ones. Its times aren't checked against gates or adults' hours when
