@@ -79,6 +79,18 @@ test "a name has to mean exactly one thing" {
   expect mistake(`"Kai"`, each(`" "`, `"K\nai"`)).contains("must be one line of text")
 }
 
+test "a group has at least two children" {
+  expect mistake(`["Mia", "Leo"]`, each(`["Mia"], ["Leo"]`, `["Mia", "Leo"], []`))
+    == `travel_together: a group needs two children or more, as in [["Mia", "Leo"]]`
+}
+
+test "no list has the same name twice" {
+  expect mistake(`"Leo"]]`, each(`"Mia"]]`, `"Leo", "Mia"]]`))
+    == "travel_together: Mia is listed twice"
+  expect mistake(`["Ruth"]`, `["Ruth", "ruth"]`) == "Mia: ruth is listed twice"
+  expect mistake(`"the hatchback"]`, `"the estate"]`) == "Dan: the estate is listed twice"
+}
+
 test "times and drives have to make sense" {
   expect mistake("08:25", "8.25") == "Kai: due_by must be a time such as 08:30"
   expect mistake("08:25", "07:59") == "Kai: due_by is before gate_opens"
