@@ -71,6 +71,7 @@ spec fn is_household(house: Household, file: File) -> Bool {
           == (a == b or are_grouped(file.travel_together, children, a, b))
       }
     }
+    and nobody_is_grouped_alone(file.travel_together, children)
 }
 
 spec fn is_place(place: Place, entry: PlaceEntry) -> Bool {
@@ -128,6 +129,17 @@ spec fn are_grouped(groups: [List<Name>], children: [Name], a: Int, b: Int) -> B
   }
 }
 
+// Each group keeps two different children together, at least.
+spec fn nobody_is_grouped_alone(groups: [List<Name>], children: [Name]) -> Bool {
+  every group in groups {
+    any a in 0..children.size {
+      any b in 0..a {
+        mentions(group, children, a) and mentions(group, children, b)
+      }
+    }
+  }
+}
+
 // Of all the `known` names, `name` matches the one at this position, and no other.
 spec fn refers_to(name: Str, known: [Name], position: Int) -> Bool {
   0 <= position < known.size and every at, other in known {
@@ -139,10 +151,11 @@ spec fn mentions(names: [Name], known: [Name], position: Int) -> Bool {
   any name in names { refers_to(name, known, position) }
 }
 
-// The positions are those of the names, with none added and none missing.
+// The positions are those of the names, in their order, and each name stands for a different one.
 spec fn refer_to(names: [Name], known: [Name], positions: [Size]) -> Bool {
-  every position in positions { mentions(names, known, position) } and every name in names {
-    any position in positions { refers_to(name, known, position) }
+  positions.size == names.size and every at, position in positions {
+    refers_to(names[at], known, position)
+      and every earlier in 0..at { positions[earlier] != position }
   }
 }
 
@@ -271,6 +284,8 @@ fn read_parties(file: File) -> List<Size> {
       }
     }
   }
+
+  claim if succeeds { nobody_is_grouped_alone(file.travel_together, names) }
 
   children = Names("child", file.children.map(child => child.name))
   var parties = List<Size>(), grouped = Set<Size>()
