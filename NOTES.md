@@ -36,7 +36,8 @@
 - Siblings who could go together are told that they were crowded out, even if one couldn't go alone.
 - Seats are offered in the order that the file lists them.
 - A timed drive counts for the way back too, unless that was timed as well.
-- Names and kinds of seat match whatever their capitals. A field that isn't known is refused.
+- Names and kinds of seat match whatever their capitals. A field that isn't known is refused, and
+  so is a name that's given twice in one list of drivers, cars or siblings.
 - The same file and `--rounds` always give the same plan.
 - The old plan adds the children in the file's order, and each adult in turn takes the first of
   their cars that's free.

@@ -65,7 +65,7 @@ Copy [examples/family.json](examples/family.json) and change it. Times are on th
 | `cars` | One or two, each with a `name` and `seats`. A seat has a `name`, and `fits` lists what it can serve as, in your own words. To keep small children out of the front, give that seat a word of its own, and add it to the other seats that an older child may use |
 | `adults` | Each one's `name`, the `cars` that they may drive with the usual one first, `free_from` and `back_by` |
 | `children` | Each one's `name`, `to`, `from` if it isn't home, the `seat` that they need, their approved `drivers`, `ready_at`, `gate_opens`, `due_by` and `ride_limit_minutes` |
-| `travel_together` | Optional. Groups of siblings, as lists of names |
+| `travel_together` | Optional. Groups of two or more siblings, as in `[["Mia", "Leo"]]` |
 
 ## What's proved, checked and tested
 All of this takes Python's drive times as true. A proof covers the runs that finish: none says that
@@ -92,8 +92,8 @@ plans that keep these rules (src/plan.stet, src/spare_room.stet):
 ### Proved
 - **Reading** (src/household_file.stet). If a file is accepted, the plan is for the household that
   it describes: each child's drivers, seat, limit, places, times and siblings, and the cars, adults
-  and timed drives. Each name means exactly one thing. The proof starts from the fields that the
-  JSON library decoded, and leaves out the order of an adult's cars.
+  and timed drives. Each name means exactly one thing, and each group has at least two different
+  children. The proof starts from the fields that the JSON library decoded.
 - **Missing rides are named** (src/report.stet, src/main.stet). If a child has no ride, the first
   thing printed begins NOT ARRANGED, and has their name and where the ride is from and to. Unless
   something fails, the exit code is 1 if a ride is missing, and 0 if none is.

@@ -191,7 +191,15 @@ fn Names.find_all(self, names: [Name], used_by: Str) -> List<Size> {
   claim if succeeds { refer_to(names, @known, result) }
 
   var found = List<Size>()
-  for name in names { found.push_unique(@find(name, used_by)) }
+  for name in names {
+    position = @find(name, used_by)
+    if found.has(position) {
+      fail Mistake { message: "{used_by}: {name} is listed twice" }
+    }
+
+    found.push(position)
+  }
+
   found
 }
 
@@ -296,6 +304,7 @@ fn read_parties(file: File) -> List<Size> {
   }
 
   for done, group in file.travel_together {
+    invariant nobody_is_grouped_alone(file.travel_together[..done], names)
     invariant parties.size == names.size
     invariant every a in 0..names.size {
       if grouped.has(a) { grouped.has(parties[a]) } else { parties[a] == a }
@@ -309,6 +318,13 @@ fn read_parties(file: File) -> List<Size> {
     }
 
     members = children.find_all(group, "travel_together")
+    if members.size < 2 {
+      fail Mistake {
+        message: `travel_together: a group needs two children or more, as in [["Mia", "Leo"]]`,
+      }
+    }
+
+    prove mentions(group, names, members[0]) and mentions(group, names, members[1])
     spec earlier_parties = parties
     spec earlier_grouped = grouped
     prove every a in 0..names.size { members.has(a) == mentions(group, names, a) }

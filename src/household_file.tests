@@ -30,8 +30,7 @@ test "names become positions, and times become minutes" {
   expect house.stop_minutes == 2
 }
 
-// The proof doesn't say that a file is accepted, what its fields are called, or in what order an
-// adult's cars come.
+// The proof doesn't say that a file is accepted, or what its fields are called.
 test "a household that's written out reads back the same" (seed: Int, size: u8) {
   var house = samples.of_any_kind(seed, Int(size % 13)).house
   for at, edit place in house.places { (place.latitude, place.longitude) = (F64(at), -F64(at)) }
