@@ -85,3 +85,13 @@ test "each reason is the one that trying every plan gives" {
 
   expect kinds_seen.size == 9
 }
+
+// The last child can't wait for any other stop, so the car has to start with the far school.
+test "five siblings aren't told that they can't go together when they can" {
+  patient = [1, 2, 3, 4].map(school => Child { ..child("", school), ride_limit: 80 })
+  var morning = along_a_road(patient + [Child { ..child("", 4), ride_limit: 42 }])
+  morning.house.cars[0] = samples.car("the van", List.filled(5, "belt"))
+  for edit sibling in morning.house.children { sibling.party = 0 }
+  expect model.could_join(morning, 0, 0, samples.order("ABCDEedcba"), [])
+  expect obstacle_for(morning, 0) == :crowded_out
+}

@@ -111,3 +111,10 @@ test "a place that's still free at the end is filled" {
 test "siblings go together even if neither could go alone" {
   expect outcome(samples.each_others_shortcut(), 10) == (0, 40)
 }
+
+test "five siblings aren't left at home beside an idle car" {
+  var morning = samples.each_others_shortcut()
+  morning.house.cars[0] = samples.car("the van", List.filled(5, "belt"))
+  for _ in 0..3 { morning.house.children.push(morning.house.children[1]) }
+  expect outcome(morning, 200) == (0, 40)
+}
