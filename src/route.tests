@@ -73,3 +73,16 @@ test "a party has a route of its own whenever any order of its stops works" (see
     expect route.order.size == 2 * party.size and model.could_join(morning, 0, 0, route.order, [])
   }
 }
+
+// Trying every order is too slow a model for these sizes, so each household is built round a run.
+test "up to eight siblings are fitted into a run that has room for them" (seed: Int, size: u8) {
+  (siblings, others) = (2 + Int(size % 7), Int(size / 7 % 5))
+  (morning, known) = samples.with_a_known_run(seed, siblings, others) else return
+  expect model.could_join(morning, 0, 0, known, [])
+
+  before = Route.of(morning, van, known.filter(event => event.child >= siblings)) else return
+  after = before.with_party_anywhere(morning, model.party_of(morning, 0))
+  expect after is some(route)
+    and route.order.size == known.size
+    and model.could_join(morning, 0, 0, route.order, [])
+}

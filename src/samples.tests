@@ -2,8 +2,9 @@
 import json
 import random
 import ./clock
-import ./events { Event }
+import ./events { Action, Event }
 import ./household { Adult, Car, Child, Household, Place, Seat, TimedDrive }
+import ./model
 import ./morning { Morning }
 
 pub fn at(hour: Int, minute: Int) -> Int { hour * 60 + minute }
@@ -278,4 +279,48 @@ pub fn ways_to_add(events: [Event], who: Size) -> List<List<Event>> {
   }
 
   ways
+}
+
+// Makes up a run for the first adult and car, and then gives the children times, limits and seats
+// that it only just keeps. The first few children are siblings. Returns none if the run splits them.
+pub fn with_a_known_run(seed: Int, siblings: Size, others: Size) -> (Morning, List<Event>)? {
+  var rng = random.new(seed), morning = of_any_kind(seed, siblings + others)
+  for who in 0..siblings + others {
+    morning.house.children[who].party = if who < siblings { 0 } else { who }
+  }
+
+  var places: List<Size> = [0, 1, 2, 3, 4], run = List<Event>()
+  for action in Action.all {
+    rng.shuffle(edit places)
+    events = List.filled_by(siblings, who => Event { child: who, action })
+    run.extend(places.flat_map(place => events.filter(event => event.place(morning.house) == place)))
+  }
+
+  for who in siblings..siblings + others {
+    ways = ways_to_add(run, who).filter(way => model.siblings_stay_together(morning, way))
+    run = try rng.choice(ways)
+  }
+
+  if not model.siblings_stay_together(morning, run) { return none }
+
+  var here = morning.house.home, now = at(7, 0), since = List.filled(siblings + others, 0)
+  for event in run {
+    place = event.place(morning.house)
+    now += morning.gap(here, place) + rng.below(3)
+    here = place
+
+    edit rider = morning.house.children[event.child]
+    if event.action is :pick_up {
+      (rider.ready_at, rider.drivers) = (now - rng.below(20), [0])
+      since[event.child] = now
+    } else {
+      (rider.gate_opens, rider.due_by) = (now - rng.below(30), now + rng.below(30))
+      rider.ride_limit = now - since[event.child] + rng.below(20)
+    }
+  }
+
+  back_by = now + morning.gap(here, morning.house.home) + rng.below(20)
+  morning.house.adults[0] = Adult { name: "Ann", cars: [0], free_from: at(7, 0), back_by }
+  morning.house.cars[0] = car("the van", morning.house.children.map(rider => rider.seat_kind[..]))
+  (morning, run)
 }
