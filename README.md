@@ -113,9 +113,11 @@ plans that keep these rules (src/plan.stet, src/spare_room.stet):
   check the words of each reason, that only missing rides are listed, and each figure in the table.
 - **That a good file is accepted,** and that a mistake in one is named.
 - **That nobody else is left out who would simply fit.** The search is built to find any place in a
-  spare car or a finished run for a child alone, for two siblings on a run with up to five others,
-  for three with one other, and for four in a spare car. A test tries every such place, in households
-  of up to 14 children. Beyond those sizes of group and run, the search may miss one.
+  spare car or a finished run. For siblings it gives up after 50,000 steps, which is always enough
+  for two on a run with up to five others, for three with one other, and in a spare car for five, or
+  seven who start at one place. Beyond that it may miss one. One test tries every place for small
+  groups, in households of up to 14 children. Another has it find a place that's known to exist, for
+  up to eight siblings with four others.
 - **Which reason is given,** against trying every order of stops, in 600 households.
 - **The old plan's driving, ride times, seats and split siblings,** against a model, for the
   stand-in's plans and for random ones. Its times aren't checked against gates or adults' hours when

@@ -1,5 +1,6 @@
 // One adult's run while it's being planned, and the ways to add children to it or take them off.
 import ./events { Event }
+import ./household { Household }
 import ./morning { Morning }
 import ./seating
 import ./timetable
@@ -23,8 +24,9 @@ pub type Route {
 // many of the best routes are carried from each to the next.
 const routes_kept = 6
 
-// Enough to try every way for four siblings in an empty car, or two on a run with five others.
-const most_ways_tried = 7000
+// Even if no order can be dropped early, that's enough to try every way for five siblings in an
+// empty car, or for seven who start at one place.
+const most_steps = 50_000
 
 pub fn Route.empty(crew: Crew) -> Route { Route { crew } }
 
@@ -79,38 +81,80 @@ pub fn Route.with_party(self, morning: Morning, party: [Size], overlook: fn() ->
 
 // Like `with_party`, but slower and harder to defeat. Adding siblings one at a time can miss their
 // place, since one's school may be the only quick way to or from another's. So if that finds none,
-// this tries every way to add them all, unless there are too many.
+// this tries every way to add them all, for up to `most_steps` steps.
 pub fn Route.with_party_anywhere(self, morning: Morning, party: [Size]) -> Route? {
   if not party.all(child => can_take(morning, @crew, child)) { return none }
   if @with_party(morning, party, () => false) is some(found) { return found }
   if party.size == 1 { return none }
 
-  var ways = 1
-  for added in 0..party.size {
-    size = @order.size + 2 * added
-    ways *= (size + 1) * (size + 2) / 2
-    if ways > most_ways_tried { return none }
-  }
+  children = morning.house.children
+  pickups = party.map(child => Event { child, action: :pick_up })
+  drop_offs = party
+    .sorted_by(child => children[child].gate_opens)
+    .map(child => Event { child, action: :drop_off })
 
-  var order = copy @order
-  cheapest_way(morning, @crew, edit order, party)
+  var weave = Weave { crew: @crew }
+  weave.go_on(morning, @order, pickups + drop_offs)
+  weave.cheapest
 }
 
-// Leaves `order` as it was.
-fn cheapest_way(morning: Morning, crew: Crew, edit order: List<Event>, party: [Size]) -> Route? {
-  child = party.first() else return Route.of(morning, crew, order)
-  var found = List<Route>()
-  size = order.size
-  for on in 0..=size {
-    for off in on..=size {
-      order.insert(off, Event { child, action: :drop_off })
-      order.insert(on, Event { child, action: :pick_up })
-      if cheapest_way(morning, crew, edit order, party[1..]) is some(route) { found.push(route) }
-      order.retain(event => event.child != child)
-    }
+// A search for the ways to weave a party's events into a run's. It builds each order from its
+// start, and drops it as soon as it breaks a rule, since nothing that comes later can mend that.
+type Weave {
+  crew: Crew,
+  order: List<Event> = [],
+  cheapest: Route? = none,
+  steps_left: Size = most_steps,
+}
+
+// Tries each way to go on from `order` with these events, keeping the run's in their order.
+fn Weave.go_on(edit self, morning: Morning, run: [Event], party: [Event]) {
+  if @steps_left == 0 { return }
+  @steps_left -= 1
+
+  if run.is_empty() and party.is_empty() {
+    route = Route.of(morning, @crew, @order) else return
+    if @cheapest is some(best) and best.cost <= route.cost { return }
+    @cheapest = route
+    return
   }
 
-  found.min_by(route => route.cost)
+  if @is_dead_end(morning, run, party) { return }
+  for at, event in party {
+    if party[..at].any(earlier => stays_ahead(morning.house, earlier, event)) { continue }
+    @order.push(event)
+    @go_on(morning, run, party[..at] + party[at + 1..])
+    _ = @order.pop()
+  }
+
+  @order.push(run.first() else return)
+  @go_on(morning, run[1..], party)
+  _ = @order.pop()
+}
+
+fn Weave.is_dead_end(self, morning: Morning, run: [Event], party: [Event]) -> Bool {
+  house = morning.house
+  party.any(event => has_missed_stop(house, @order, event))
+    or not timetable.can_begin(morning, house.adults[@crew.adult], @order, run + party)
+    or seating.seats(house, house.cars[@crew.car], @order) is none
+}
+
+// Says whether the car has moved on from the stop where this child had to get in or out with a
+// sibling.
+fn has_missed_stop(house: Household, order: [Event], event: Event) -> Bool {
+  place = event.place(house)
+  here = order.last()?.place(house) else return false
+  here != place and order.any(done => {
+    done.action == event.action
+      and done.place(house) == place
+      and house.children[done.child].party == house.children[event.child].party
+  })
+}
+
+// Siblings all get in before any gets out. Where they share a stop, one order is as good as any, as
+// long as they get out in the order that their gates open.
+fn stays_ahead(house: Household, earlier: Event, later: Event) -> Bool {
+  earlier.action != later.action or earlier.place(house) == later.place(house)
 }
 
 pub fn can_take(morning: Morning, crew: Crew, who: Size) -> Bool {

@@ -282,7 +282,8 @@ pub fn ways_to_add(events: [Event], who: Size) -> List<List<Event>> {
 }
 
 // Makes up a run for the first adult and car, and then gives the children times, limits and seats
-// that it only just keeps. The first few children are siblings. Returns none if the run splits them.
+// that it only just keeps. The first few children are siblings. Returns none if the run splits
+// them.
 pub fn with_a_known_run(seed: Int, siblings: Size, others: Size) -> (Morning, List<Event>)? {
   var rng = random.new(seed), morning = of_any_kind(seed, siblings + others)
   for who in 0..siblings + others {
@@ -293,7 +294,9 @@ pub fn with_a_known_run(seed: Int, siblings: Size, others: Size) -> (Morning, Li
   for action in Action.all {
     rng.shuffle(edit places)
     events = List.filled_by(siblings, who => Event { child: who, action })
-    run.extend(places.flat_map(place => events.filter(event => event.place(morning.house) == place)))
+    run.extend(
+      places.flat_map(place => events.filter(event => event.place(morning.house) == place))
+    )
   }
 
   for who in siblings..siblings + others {

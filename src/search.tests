@@ -60,8 +60,8 @@ test "four siblings at different schools get the best run there is" {
   }
 }
 
-// The cases in which README.md says that a party's place is sure to be found, if it has one.
-fn is_sure(party: Party, others_on_run: Int) -> Bool {
+// The cases in which the model can try every place for a party. route.tests has larger ones.
+fn is_small(party: Party, others_on_run: Int) -> Bool {
   match party.size {
     1 => true
     2 => others_on_run <= 5
@@ -86,7 +86,7 @@ fn needlessly_left_out(morning: Morning, rounds: Size) -> List<Party> {
         if busy.any(route => route.crew != Crew { adult, car }) { continue }
 
         order = busy.flat_map(route => route.order)
-        if is_sure(party, order.size / 2) and model.could_join(morning, adult, car, order, party) {
+        if is_small(party, order.size / 2) and model.could_join(morning, adult, car, order, party) {
           found.push_unique(party)
         }
       }

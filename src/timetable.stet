@@ -18,6 +18,12 @@ data Span { on: Size, off: Size, limit: Int }
 // traffic. Within that, children are picked up as late and dropped off as early as they can be.
 pub fn times(morning: Morning, adult: Adult, order: [Event]) -> List<Int>? {
   var slots = try slots_for(morning, adult, order)
+  if order.last() is some(event) {
+    way_home = morning.gap(event.place(morning.house), morning.house.home)
+    edit last = slots[order.size - 1]
+    last.latest = min(last.latest, adult.back_by - way_home)
+  }
+
   spans = try spans_for(morning, order, slots)
   earliest = try earliest_times(slots, spans)
 
@@ -35,12 +41,22 @@ pub fn times(morning: Morning, adult: Adult, order: [Event]) -> List<Int>? {
   earliest_times(slots, spans) else panic("the latest times still fit")
 }
 
+// Returns false only if no run that begins with `start` could be timed, whatever the order of
+// `rest`.
+pub fn can_begin(morning: Morning, adult: Adult, start: [Event], rest: [Event]) -> Bool {
+  slots = slots_for(morning, adult, start) else return false
+  spans = spans_for(morning, start, slots) else return false
+  earliest = earliest_times(slots, spans) else return false
+  now = earliest.last() else return true
+  rest.all(event => now <= morning.house.children[event.child].due_by)
+}
+
 // Returns none if someone would be late even with no limits on rides.
 fn slots_for(morning: Morning, adult: Adult, order: [Event]) -> List<Slot>? {
   house = morning.house
   var slots = List<Slot>(), here = house.home, now: Int = adult.free_from
   slots.reserve(order.size)
-  for at, event in order {
+  for event in order {
     child = house.children[event.child]
     place = event.place(house)
     gap = morning.gap(here, place)
@@ -50,10 +66,6 @@ fn slots_for(morning: Morning, adult: Adult, order: [Event]) -> List<Slot>? {
     }
 
     slot.earliest = max(slot.earliest, now + gap)
-    if at == order.size - 1 {
-      slot.latest = min(slot.latest, adult.back_by - morning.gap(place, house.home))
-    }
-
     if slot.earliest > slot.latest { return none }
     slots.push(slot)
     (here, now) = (place, slot.earliest)
@@ -62,12 +74,14 @@ fn slots_for(morning: Morning, adult: Adult, order: [Event]) -> List<Slot>? {
   slots
 }
 
-// Returns none if a ride would be too long even with no waiting.
+// Returns none if a ride would be too long even with no waiting. One that hasn't ended counts as
+// far as the last event.
 fn spans_for(morning: Morning, order: [Event], slots: [Slot]) -> List<Span>? {
   var spans = List<Span>()
-  for off, event in order {
-    if event.action is :pick_up { continue }
-    on = events.pickup_of(order, off)
+  for on, event in order {
+    if event.action is :drop_off { continue }
+    var off = on
+    while off < order.size - 1 and order[off] != Event { ..event, action: :drop_off } { off += 1 }
     limit = morning.house.children[event.child].ride_limit
     if slots[on + 1..off + 1].sum(slot => slot.gap) > limit { return none }
     spans.push(Span { on, off, limit })
