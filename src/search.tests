@@ -118,3 +118,12 @@ test "five siblings aren't left at home beside an idle car" {
   for _ in 0..3 { morning.house.children.push(morning.house.children[1]) }
   expect outcome(morning, 200) == (0, 40)
 }
+
+test "siblings who need each other's stops don't lose the only car to a child alone" {
+  var morning = samples.each_others_shortcut()
+  morning.house.cars = [samples.car("the mini", ["belt", "belt"])]
+  morning.house.adults = [Adult { ..morning.house.adults[0], cars: [0] }]
+  for edit sibling in morning.house.children { sibling.due_by = at(8, 15) }
+  morning.house.children.push(Child { ..child("Kai", 4), due_by: at(8, 0), party: 2 })
+  expect outcome(morning, 200) == (1, 40)
+}
