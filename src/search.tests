@@ -127,3 +127,20 @@ test "siblings who need each other's stops don't lose the only car to a child al
   morning.house.children.push(Child { ..child("Kai", 4), due_by: at(8, 0), party: 2 })
   expect outcome(morning, 200) == (1, 40)
 }
+
+test "a plan never takes fewer children than a group that could go by itself" (
+  seed: Int,
+  size: u8,
+) {
+  siblings = 2 + Int(size % 7)
+  (known, _) = samples.with_a_known_run(seed, siblings, 0) else return
+
+  // Up to three other children want the same driver, seats and journeys.
+  var morning = copy known
+  for who in 0..min(siblings, 1 + Int(size / 7 % 3)) {
+    morning.house.children.push(Child { ..known.house.children[who], party: siblings + who })
+  }
+
+  (left_out, _) = outcome(morning, each(0, 10))
+  expect morning.house.children.size - left_out >= siblings
+}
