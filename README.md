@@ -125,4 +125,5 @@ plans that keep these rules (src/plan.stet, src/spare_room.stet):
 - **The Python module.**
 - **How good the plan is.** In 170 small households the search takes as many children, with as
   little driving, as trying every possible plan does. It isn't certain to, so "no plan was found"
-  doesn't mean that none exists.
+  doesn't mean that none exists. With groups of up to eight siblings who could go by themselves, a
+  test checks that the plan takes at least that many children.

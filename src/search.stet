@@ -89,6 +89,7 @@ fn improve(morning: Morning, crews: [Crew], rounds: Size, edit rng: Rng) -> Draf
   // Nobody stays out just because their place was overlooked.
   best.replan(morning, 0.0, edit rng)
   best.fill_up(morning)
+  while best.make_way(morning, parties) { best.fill_up(morning) }
   best
 }
 
@@ -107,6 +108,25 @@ fn Draft.fill_up(edit self, morning: Morning) {
       at += 1
     }
   }
+}
+
+// Gives a crew to a waiting party that outnumbers its riders, who then wait instead. The rounds can
+// miss that, since they only add siblings one at a time. Returns false if there's no such party.
+fn Draft.make_way(edit self, morning: Morning, parties: [Party]) -> Bool {
+  for at in 0..@routes.size {
+    riders = parties.filter(party => @routes[at].order.any(event => party.has(event.child)))
+    for which in 0..@waiting.size {
+      if @waiting[which].size <= riders.sum(party => party.size) { continue }
+
+      own = Route.empty(@routes[at].crew).with_party_anywhere(morning, @waiting[which])
+      @routes[at] = own else continue
+      _ = @waiting.remove(which)
+      @waiting.extend(riders)
+      return true
+    }
+  }
+
+  false
 }
 
 // Adds the party to one of the routes, or else gives it a crew that's spare.
