@@ -68,8 +68,9 @@ Copy [examples/family.json](examples/family.json) and change it. Times are on th
 | `travel_together` | Optional. Groups of two or more siblings, as in `[["Mia", "Leo"]]` |
 
 ## What's proved, checked and tested
-All of this takes Python's drive times as true. A proof covers the runs that finish: none says that
-the command can't panic or take too long.
+All of this takes Python's drive times as true. It's proved that the plan uses the times that Python
+gave, and only tested that those include the drives that you timed. A proof covers the runs that
+finish: none says that the command can't panic or take too long.
 
 ### Checked on every run
 The search isn't proved. Its plan is checked before it's printed, and the command stops with a panic

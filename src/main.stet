@@ -23,6 +23,13 @@ const went_wrong: u8 = 3
 
 data Failure { exit_code: u8, message: Text }
 
+// The first thing printed names every missing ride, whatever goes wrong afterward.
+claim before print(page) {
+  print called or any planner.make_plan returned plan { report.names_missing_rides(page, plan) }
+}
+
+claim never uses Stdout except [print, cli.read, cli.report]  // Those two print the help.
+
 fn print(text: Str) {
   claim if succeeds { io.write_stdout(text) returned _ }
 
@@ -61,12 +68,6 @@ fn run(options: Options) -> u8 {
     }
   }
 
-  // The first thing printed names every missing ride, whatever goes wrong afterward.
-  claim before print(page) {
-    print called or any planner.make_plan returned plan { report.names_missing_rides(page, plan) }
-  }
-
-  claim never uses Stdout except [print]
   claim planner.make_plan.calls.size <= 1
 
   claim if succeeds {
@@ -89,6 +90,9 @@ fn run(options: Options) -> u8 {
 }
 
 fn main() -> u8 {
+  claim planner.make_plan.calls.size <= 1
+  claim every run returned exit_code { result == exit_code }
+
   options = cli.read<Options>("school-runs") catch e { return cli.report(e) }
   run(options) catch failure {
     io.report(failure.exit_code, "school-runs: {system.unquoted_line(failure.message)}")

@@ -10,6 +10,11 @@ pub data NotTimed { why: Text }
 // Has the old module time the drives.
 pub fn Morning.timed(take house: Household) -> Morning {
   claim if succeeds { identical(result.house, old house) }
+  claim if succeeds {
+    any OldModule.time_drives(asked) returned drives {
+      identical(asked, result.house) and drives == result.drives
+    }
+  }
 
   drives = OldModule.time_drives(house) catch e { fail NotTimed { why: e.message } }
   count = house.places.size

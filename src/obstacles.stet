@@ -29,7 +29,7 @@ pub spec fn is_true_of(morning: Morning, who: Int, obstacle: Obstacle) -> Bool {
     }
     :too_far(minutes) => minutes == direct and direct > child.ride_limit
     :ready_too_late(minutes) => minutes == direct and child.ready_at + direct > child.due_by
-    :no_driver_free => not could_go_alone(morning, who)
+    :no_driver_free => not could_go_alone(morning, who) and needs_only_a_free_driver(morning, who)
     :sibling(other) =>
       other != who and are_siblings(house, who, other) and not could_go_alone(morning, other)
     :no_shared_driver => every adult in child.drivers {
@@ -42,6 +42,18 @@ pub spec fn is_true_of(morning: Morning, who: Int, obstacle: Obstacle) -> Bool {
     }
     :crowded_out => true
   }
+}
+
+// The child's own times allow the direct ride, and an approved driver has a car with their seat.
+spec fn needs_only_a_free_driver(morning: Morning, who: Int) -> Bool {
+  house = morning.house
+  child = house.children.get(who) else return false
+  direct = morning.least_minutes(child.from, child.to)
+  direct <= child.ride_limit
+    and child.ready_at + direct <= child.due_by
+    and any adult in child.drivers {
+      any car in cars_of(house, adult) { has_seat(house, car, child.seat_kind) }
+    }
 }
 
 spec fn cars_of(house: Household, adult: Int) -> [Size] {
