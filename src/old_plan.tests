@@ -63,7 +63,9 @@ fn without_new_rules(take morning: Morning) -> Morning {
 }
 
 test "Python's times keep the rules that it knows" (seed: Int, size: u8) {
-  morning = without_new_rules(samples.at_random(seed, Int(size % 9)))
+  count = Int(size % 9)
+  morning =
+    without_new_rules(each(samples.at_random(seed, count), samples.of_any_kind(seed, count)))
   for run in OldModule.plan(morning.house, morning.drives) {
     order = run.stops.map(stop => {
       Event { child: stop.child, action: if stop.is_pickup { :pick_up } else { :drop_off } }
