@@ -47,11 +47,13 @@ The old plan breaks rules that the new one keeps
   Amara rides for 35 minutes, and the limit is 30.
 ```
 It exits with 0 if every ride was arranged, 1 if some weren't, 2 for a mistake in the file or the
-command line, and 3 if the Python module failed or the output was lost.
+command line, and 3 if the Python module raised an error or the output was lost. If that module can't
+be loaded the code is 2, and if it crashes or returns a number of the wrong kind, it's a panic, 101.
 
-`--rounds 20000` searches ten times as long as usual. Five children take a moment, twelve a few
-seconds, and a hundred under a minute. Seating is the slow part for very large vehicles: thirty
-children in two 16-seaters with four sorts of seat take minutes, unless you lower `--rounds`.
+`--rounds 20000` searches ten times as long as usual. Five children take a moment, and twelve
+usually a few seconds. It's slower when there are many equally good ways to go: twelve siblings at
+one school take half a minute, and a hundred children with loose times take minutes. So can thirty
+in two 16-seaters with four sorts of seat. Lower `--rounds` for those.
 
 ## The household file
 Copy [examples/family.json](examples/family.json) and change it. Times are on the 24-hour clock.
@@ -60,7 +62,7 @@ Copy [examples/family.json](examples/family.json) and change it. Times are on th
 |-|-|
 | `home` | The place where every run starts and ends |
 | `places` | Each place's `name`, `latitude` and `longitude` |
-| `timed_drives` | Optional. Drives that you've timed: `from`, `to` and `minutes`. The others are estimated from straight lines at town speed, so time any that cross a river or a busy junction |
+| `timed_drives` | Optional. Drives that you've timed: `from`, `to` and `minutes`. The others are estimated from straight lines at town speed, so time any that cross a river or a busy junction, between schools as well as from home |
 | `stop_minutes` | Optional. The time to get going after each stop, which is 2 unless you say |
 | `cars` | One or two, each with a `name` and `seats`. A seat has a `name`, and `fits` lists what it can serve as, in your own words. To keep small children out of the front, give that seat a word of its own, and add it to the other seats that an older child may use |
 | `adults` | Each one's `name`, the `cars` that they may drive with the usual one first, `free_from` and `back_by` |
