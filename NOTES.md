@@ -1,26 +1,7 @@
 # Notes
 
 ## Open questions about the spec
-- **Should a slow timed drive cast doubt on the estimates near it?** Here it doesn't, so a plan can
-  get round a drive that the family timed by way of two that were only estimated, and a ride may in
-  truth pass its limit. In the example, time Home to Riverside at 45 minutes and let Jordan be due at
-  08:50: the ride is planned at 18 minutes by way of St Anne's, and its limit is 40. That's right for
-  a bad junction, and wrong for a river. The alternative is to warn, or to ask for those times.
-- **May a car be handed over during the morning?** Here an adult keeps one car, and a car one adult.
-  So with one car, if only Dan may take Kai and is home at 08:16, and only Ruth may take Mia and
-  leaves at 08:38, one child is left out. Allowing it would give a car, or an adult, several runs.
-- **Where is the family's old Python module?** It wasn't supplied, so legacy/school_runs.py stands
-  in for it, written from the spec's one sentence. It estimates drives from map positions, and its
-  insertion knows the children's times and how many seats a car has, but not ride limits, kinds of
-  seat, approved drivers or siblings. If the real one turns up, only the glue, src/old_module.py,
-  has to be fitted to it. Should its late arrivals then be listed among the rules that it breaks?
-  They aren't now, since the stand-in makes none.
-- **If one sibling can't be taken, should the others still go?** Here they don't: the command never
-  splits them by itself. It names them all, and says whose ride is the obstacle.
-- **Who is left out when not everyone fits?** The spec gives no priorities. The plan takes as many
-  children as it can, and then drives least, so a far school tends to lose to a near one.
-- **Is less driving worth a longer ride?** Here it is, up to the child's limit. Ride times only
-  decide between plans that drive equally far.
+None.
 
 ## Rules that must always hold
 1. Each child is picked up before being dropped off, by one driver who is approved for that child.
@@ -35,8 +16,15 @@
    For siblings, that's as far as the search can try every way (README.md gives the sizes).
 8. The household that's planned for is the one in the file.
 9. What the page says is true: each reason, each total, and each fault of the old plan's.
+10. If any timed drive is slow, every drive in the printed runs either has a time that the family
+    gave or is listed under TIME THESE DRIVES. That list has no others.
+11. That section changes nothing else: not the plan, the rest of the page or the exit code. Missing
+    rides are still named first.
 
 ## Other rules
+- The plan takes as many children as it can, and then drives least, so a far school tends to lose to
+  a near one. Ride times only decide between plans that drive equally far.
+- An adult keeps one car all morning, and a car one adult. It isn't handed over.
 - A ride lasts from its pickup's time to its drop-off's, so it includes the stop for getting in.
   Driving time leaves out stops and waits.
 - A run may come home for a second load.
@@ -45,9 +33,19 @@
 - Siblings who could go together are told that they were crowded out, even if one couldn't go alone.
 - Seats are offered in the order that the file lists them.
 - A timed drive counts for the way back too, unless that was timed as well.
+- A timed drive is slow if it's more than 5 minutes above the old module's estimate for it, whether
+  or not a run uses it. A drive is only estimated if it was timed in neither direction.
+- TIME THESE DRIVES is printed, just before the runs, when a timed drive is slow and the new runs use
+  a drive that's only estimated. It names the timed drive that's most minutes above its estimate, or
+  the first in the file of those that tie, in the file's direction.
+- Its list follows the runs as they're printed, with or without children aboard. Each pair of places
+  is there once, in the direction that it's first driven, with the minutes that the plan gave it.
 - Names and kinds of seat match whatever their capitals. A field that isn't known is refused, and
   so is a name that's given twice in one list of drivers, cars or siblings.
 - The same file and `--rounds` always give the same plan.
+- legacy/school_runs.py stands in for the family's old module. It estimates drives from map
+  positions, and its insertion knows the children's times and how many seats a car has, but not ride
+  limits, kinds of seat, approved drivers or siblings. The old plan's late arrivals aren't listed.
 - The old plan adds the children in the file's order, and each adult in turn takes the first of
   their cars that's free.
 - If the old planner fails, the new runs are still printed, without the comparison.
