@@ -78,6 +78,16 @@ test "if the drives can't be timed, nothing is planned" with scenarios {
   })
 }
 
+test "if the timed drives can't be estimated, nothing is planned" with scenarios {
+  OldModule.estimate_timed_drives.answer_next(glue.LibraryError { message: "KeyError" })
+  run_on(family, "family.json", ran => {
+    expect ran == CommandResult {
+      exit_code: 3,
+      stderr: "school-runs: the old module couldn't time the drives: KeyError\n",
+    }
+  })
+}
+
 // Every drive is timed in the file, so Python should give back the sample's own times.
 test "from any file to its page, every rule is kept" (seed: Int, size: u8) with scenarios {
   set_time_limit(120s)

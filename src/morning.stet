@@ -2,8 +2,15 @@
 import ./household { Household }
 import ./old_module { DriveMinutes, OldModule }
 
-pub data Morning { house: Household, drives: List<List<DriveMinutes>> }
-  where drives.size == house.places.size and every row in drives { row.size == drives.size }
+// `estimates` has the old module's estimate for each of the household's timed drives.
+pub data Morning {
+  house: Household,
+  drives: List<List<DriveMinutes>>,
+  estimates: List<DriveMinutes>,
+}
+  where drives.size == house.places.size
+    and every row in drives { row.size == drives.size }
+    and estimates.size == house.timed_drives.size
 
 pub data NotTimed { why: Text }
 
@@ -16,13 +23,24 @@ pub fn Morning.timed(take house: Household) -> Morning {
     }
   }
 
+  claim if succeeds {
+    any OldModule.estimate_timed_drives(asked) returned estimates {
+      identical(asked, result.house) and estimates == result.estimates
+    }
+  }
+
   drives = OldModule.time_drives(house) catch e { fail NotTimed { why: e.message } }
   count = house.places.size
   if drives.size != count or drives.any(row => row.size != count) {
     fail NotTimed { why: "it didn't give one time for each drive" }
   }
 
-  Morning { house, drives }
+  estimates = OldModule.estimate_timed_drives(house) catch e { fail NotTimed { why: e.message } }
+  if estimates.size != house.timed_drives.size {
+    fail NotTimed { why: "it didn't give one estimate for each timed drive" }
+  }
+
+  Morning { house, drives, estimates }
 }
 
 // The minutes spent driving from one place to another.

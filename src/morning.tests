@@ -33,3 +33,19 @@ test "an answer that leaves out a drive is refused" {
   OldModule.time_drives.answer_next(each([[0, 1]], [[0, 1], [1]]))
   expect Morning.timed(with_places([(52.0, 0.0), (52.1, 0.0)])) fails NotTimed { .. }
 }
+
+test "each timed drive has its estimate, in the file's order" {
+  var house = with_places([(52.0, 0.0), (52.1, 0.0), (52.3, 0.0)])
+  house.timed_drives = [
+    TimedDrive { from: 2, to: 1, minutes: 70 },
+    TimedDrive { from: 0, to: 1, minutes: 40 },
+    TimedDrive { from: 1, to: 0, minutes: 12 },
+  ]
+
+  expect Morning.timed(house).estimates == [58, 29, 29]
+}
+
+test "an answer with too few estimates or too many is refused" {
+  OldModule.estimate_timed_drives.answer_next(each([], [13, 13]))
+  expect Morning.timed(household_file.read(family)) fails NotTimed { .. }
+}

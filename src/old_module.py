@@ -3,10 +3,18 @@ import school_runs
 from stet import OldRun, OldStop
 
 
+def positions_of(house):
+    return [(place.latitude, place.longitude) for place in house.places]
+
+
 def time_drives(house):
-    positions = [(place.latitude, place.longitude) for place in house.places]
     timed = {(drive.from_, drive.to): drive.minutes for drive in house.timed_drives}
-    return school_runs.time_drives(positions, timed)
+    return school_runs.time_drives(positions_of(house), timed)
+
+
+def estimate_timed_drives(house):
+    positions = positions_of(house)
+    return [school_runs.estimate_minutes(positions[drive.from_], positions[drive.to]) for drive in house.timed_drives]
 
 
 def usual_crews(house):

@@ -13,6 +13,10 @@ pub port OldModule {
   // Returns a row for each place, with the minutes that it takes to drive from there to each place.
   time_drives(house: Household) readonly -> List<List<DriveMinutes>> fails glue.LibraryError
 
+  // Returns the minutes that each of the timed drives would have been given if it hadn't been
+  // timed.
+  estimate_timed_drives(house: Household) readonly -> List<DriveMinutes> fails glue.LibraryError
+
   // Plans by cheapest insertion. The result is only for comparing, and is never offered to drive.
   plan(house: Household, drives: [List<DriveMinutes>]) readonly -> List<OldRun>
     fails glue.LibraryError

@@ -55,7 +55,23 @@ pub fn along_a_road(children: [Child]) -> Morning {
     children: alone,
   }
 
-  Morning { house, drives: List.filled_by(5, a => List.filled_by(5, b => 10 * (a - b).abs())) }
+  Morning {
+    house,
+    drives: List.filled_by(5, a => List.filled_by(5, b => 10 * (a - b).abs())),
+    estimates: [],
+  }
+}
+
+// Has the family time a drive, which the old module had put at `estimate` minutes.
+pub fn time_drive(edit morning: Morning, from: Size, to: Size, minutes: Int, estimate: Int) {
+  var house = morning.house, drives = morning.drives
+  drives[from][to] = minutes
+  if not house.timed_drives.any(drive => drive.from == to and drive.to == from) {
+    drives[to][from] = minutes
+  }
+
+  house.timed_drives.push(TimedDrive { from, to, minutes })
+  morning = Morning { house, drives, estimates: morning.estimates + [estimate] }
 }
 
 // Siblings Mia and Leo are at schools 1 and 2. The roads to school 2 and back from school 1 are so
@@ -148,11 +164,12 @@ pub fn of_any_kind(seed: Int, child_count: Size) -> Morning {
     if rng.chance(0.15) { rider.party = rng.below(number + 1) }
   }
 
+  estimates = copy morning.drives
   for from in 0..5 {
     for to in 0..5 {
       if from == to { continue }
-      if rng.chance(0.15) { morning.drives[from][to] += 20 }
-      morning.house.timed_drives.push(TimedDrive { from, to, minutes: morning.drives[from][to] })
+      estimate = estimates[from][to]
+      time_drive(edit morning, from, to, estimate + if rng.chance(0.15) { 20 } else { 0 }, estimate)
     }
   }
 
