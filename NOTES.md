@@ -24,7 +24,6 @@ None.
 ## Other rules
 - The plan takes as many children as it can, and then drives least, so a far school tends to lose to
   a near one. Ride times only decide between plans that drive equally far.
-- An adult keeps one car all morning, and a car one adult. It isn't handed over.
 - A ride lasts from its pickup's time to its drop-off's, so it includes the stop for getting in.
   Driving time leaves out stops and waits.
 - A run may come home for a second load.
@@ -45,7 +44,7 @@ None.
 - The same file and `--rounds` always give the same plan.
 - legacy/school_runs.py stands in for the family's old module. It estimates drives from map
   positions, and its insertion knows the children's times and how many seats a car has, but not ride
-  limits, kinds of seat, approved drivers or siblings. The old plan's late arrivals aren't listed.
+  limits, kinds of seat, approved drivers or siblings.
 - The old plan adds the children in the file's order, and each adult in turn takes the first of
   their cars that's free.
 - If the old module can't time the drives, or estimate those that were timed, nothing is planned.

@@ -69,6 +69,27 @@ Copy [examples/family.json](examples/family.json) and change it. Times are on th
 | `children` | Each one's `name`, `to`, `from` if it isn't home, the `seat` that they need, their approved `drivers`, `ready_at`, `gate_opens`, `due_by` and `ride_limit_minutes` |
 | `travel_together` | Optional. Groups of two or more siblings, as in `[["Mia", "Leo"]]` |
 
+## Drives to time
+If a drive that you timed is more than 5 minutes above its estimate, other estimates may be too
+hopeful as well. The file can't tell a river from a bad junction, so the plan stays as it is. Before
+the runs, the page lists each of their drives that you haven't timed in either direction:
+
+```text
+TIME THESE DRIVES
+  You timed Home to Riverside at 19 minutes, and its estimate is 13.
+  These drives are only estimated, so they may take longer too:
+    Home to St Anne's: 8 minutes
+    St Anne's to Riverside: 6 minutes
+```
+Add their times to `timed_drives` and run it again. The plan may then change, and ask for others. The
+section doesn't affect the exit code.
+
+## Limits
+- With no slow timed drive nothing is said, and an estimate may still be wrong.
+- A car isn't handed over during the morning. An adult keeps one car, and a car one adult, so a child
+  can be left out while a car stands at home.
+- The old plan's late arrivals aren't listed.
+
 ## What's proved, checked and tested
 All of this takes Python's drive times as true. It's proved that the plan uses the times that Python
 gave, and only tested that those include the drives that you timed. A proof covers the runs that

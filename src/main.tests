@@ -7,6 +7,7 @@ import ./samples
 
 const family: Str = embed "../examples/family.json"
 const family_plan: Str = embed "../examples/family.out"
+const slow_examples = embed "../examples/slow_drives/"
 
 // Runs the command where family.json holds this text.
 fn run_on(household: Str, arguments: Str, check: fn(CommandResult)) {
@@ -27,6 +28,30 @@ test "a ride that can't be arranged is named, and the others still go" with scen
       "  Kai has no ride from Home to Northgate High, due by 08:25.",
       "    Going straight there takes 16 minutes, and the limit is 15.",
     ]
+  })
+}
+
+fn slow_example(file: Str) -> Text {
+  (_, contents) = slow_examples.first_where(((name, _)) => name == file) else panic("no such file")
+  contents.utf8_lossy()
+}
+
+test "a plan that gets round a slow drive asks for the times that it rests on" with scenarios {
+  river = family
+    .replace(`"minutes": 15`, `"minutes": 45`)
+    .replace(`"due_by": "08:35"`, `"due_by": "08:50"`)
+  run_on(river, "family.json", ran => {
+    expect ran == CommandResult { stdout: slow_example("river.out") }
+  })
+}
+
+test "drives are listed only if a timed one is slow, and after missing rides" with scenarios {
+  name = each("five_above", "six_above", "all_timed", "tie", "two_runs", "not_arranged")
+  run_on(slow_example("{name}.json"), "family.json", ran => {
+    expect ran == CommandResult {
+      exit_code: if name == "not_arranged" { 1 } else { 0 },
+      stdout: slow_example("{name}.out"),
+    }
   })
 }
 

@@ -1,10 +1,12 @@
-// Words a plan for the family: each adult's run, and the rides that couldn't be arranged.
+// Words a plan for the family: each adult's run, the rides that couldn't be arranged, and any
+// drives to time.
 import unicode
 import ./clock
 import ./household { Household }
 import ./morning { Morning }
 import ./obstacles
 import ./plan { Plan, Run, Stop }
+import ./slow_drives { Drive }
 
 // If any ride wasn't arranged, the page begins by saying so, and names each such child and ride.
 pub spec fn names_missing_rides(page: [u8], plan: Plan) -> Bool {
@@ -26,10 +28,31 @@ spec fn notice(house: Household, who: Int) -> [u8] {
 pub fn describe(plan: Plan) -> Text {
   claim names_missing_rides(result, plan)
 
-  runs = describe_runs(plan)
-  if not plan.rides.has(none) { return runs }
+  rest = drives_to_time(plan) + describe_runs(plan)
+  if not plan.rides.has(none) { return rest }
 
-  if runs.is_empty() { unarranged(plan) } else { unarranged(plan) + "\n" + runs }
+  if rest.is_empty() { unarranged(plan) } else { unarranged(plan) + "\n" + rest }
+}
+
+// Returns the section and the blank line that follows it, or nothing.
+fn drives_to_time(plan: Plan) -> Text {
+  morning = plan.morning
+  slowest = slow_drives.slowest(morning) else return ""
+  drives = slow_drives.only_estimated(plan)
+  if drives.is_empty() { return "" }
+
+  timed = morning.house.timed_drives[slowest]
+  (from, to) = (morning.house.places[timed.from].name, morning.house.places[timed.to].name)
+  var text = "TIME THESE DRIVES\n  You timed {from} to {to} at {minutes(timed.minutes)}"
+  text.add(", and its estimate is {morning.estimates[slowest]}.\n")
+  text.add("  These drives are only estimated, so they may take longer too:\n")
+  for drive in drives { text.add(describe_drive(morning, drive)) }
+  text + "\n"
+}
+
+fn describe_drive(morning: Morning, drive: Drive) -> Text {
+  (from, to) = (morning.house.places[drive.from].name, morning.house.places[drive.to].name)
+  "    {from} to {to}: {minutes(morning.drive(drive.from, drive.to))}\n"
 }
 
 fn describe_runs(plan: Plan) -> Text {

@@ -1,0 +1,25 @@
+{
+  "home": "Home",
+  "places": [
+    {"name": "Home", "latitude": 52.6, "longitude": -1.15},
+    {"name": "Riverside", "latitude": 52.575, "longitude": -1.205},
+    {"name": "St Anne's", "latitude": 52.59, "longitude": -1.19},
+    {"name": "Northgate", "latitude": 52.645, "longitude": -1.16},
+    {"name": "Nursery", "latitude": 52.591, "longitude": -1.191}
+  ],
+  "timed_drives": [
+    {"from": "Home", "to": "Riverside", "minutes": 45},
+    {"from": "St Anne's", "to": "Home", "minutes": 8},
+    {"from": "Riverside", "to": "St Anne's", "minutes": 7}
+  ],
+  "cars": [
+    {"name": "the estate", "seats": [{"name": "left", "fits": ["belt"]}, {"name": "right", "fits": ["belt"]}]}
+  ],
+  "adults": [
+    {"name": "Dan", "cars": ["the estate"], "free_from": "07:15", "back_by": "09:45"}
+  ],
+  "children": [
+    {"name": "Jordan", "to": "Riverside", "seat": "belt", "drivers": ["Dan"], "ready_at": "07:30", "gate_opens": "08:30", "due_by": "08:50", "ride_limit_minutes": 40},
+    {"name": "Amara", "to": "St Anne's", "seat": "belt", "drivers": ["Dan"], "ready_at": "07:30", "gate_opens": "08:15", "due_by": "08:25", "ride_limit_minutes": 40}
+  ]
+}
