@@ -1,7 +1,7 @@
 // These tests run the real main on a simulated machine.
 import glue
 import server/scenarios { CommandResult, run_command }
-import ./old_module { OldModule }
+import ./old_module { DriveMinutes, OldModule }
 import ./page
 import ./samples
 
@@ -125,5 +125,23 @@ test "from any file to its page, every rule is kept" (seed: Int, size: u8) with 
 
     expect ran.exit_code == if taken.size == morning.house.children.size { 0 } else { 1 }
     expect ran.stderr == ""
+  })
+}
+
+// The first run is told that each timed drive matched its estimate, so it has no section to print.
+test "slow drives add their section and change nothing else" (seed: Int, size: u8) with scenarios {
+  set_time_limit(120s)
+  (house, estimates) = samples.partly_timed(seed, Int(size % 9))
+  morning = Morning.timed(house)
+  scenarios.run(main, autostart: false, files: [("family.json", samples.as_file(house))], () => {
+    as_timed = house.timed_drives.map(drive => DriveMinutes(drive.minutes))
+    OldModule.estimate_timed_drives.answer_next(as_timed)
+    plain = run_command("family.json --rounds 10")
+    expect plain.stderr == "" and not plain.stdout.contains("TIME THESE DRIVES")
+
+    var expected = plain.stdout
+    before_runs = if plain.exit_code == 0 { 0 } else { expected.cut_text("\n\n").0.size + 2 }
+    expected.insert(before_runs, page.drives_to_time(morning, estimates, plain.stdout))
+    expect run_command("family.json --rounds 10") == CommandResult { ..plain, stdout: expected }
   })
 }

@@ -4,6 +4,7 @@ import ./clock
 import ./events { Event }
 import ./model
 import ./morning { Morning }
+import ./old_module { DriveMinutes }
 
 // A line of a run. One that gives no time and place has those of the line above.
 data Row { time: Int, place: Size, job: Text }
@@ -37,6 +38,42 @@ pub fn expect_safe_runs(morning: Morning, page: Str) -> List<Size> {
 
   expect Set.of(taken).size == taken.size
   taken
+}
+
+// Works out the section TIME THESE DRIVES from the printed runs. It's empty if there should be
+// none.
+pub fn drives_to_time(morning: Morning, estimates: [List<DriveMinutes>], page: Str) -> Text {
+  house = morning.house
+  var known = Set<(Size, Size)>(), listed = ""
+  for drive in house.timed_drives {
+    known.extend([(drive.from, drive.to), (drive.to, drive.from)])
+  }
+
+  for section in page.split_text("\n\n") {
+    lines = section.lines().map(line => "{line}")
+    if not lines[0].ends_with(" of driving") { continue }
+
+    var here = house.home
+    for row in read_rows(morning, lines[1..]) {
+      if row.place != here and not known.has((here, row.place)) {
+        known.extend([(here, row.place), (row.place, here)])
+        minutes = estimates[here][row.place]
+        listed.add("    {house.places[here].name} to {house.places[row.place].name}: ")
+        listed.add(if minutes == 1 { "1 minute\n" } else { "{minutes} minutes\n" })
+      }
+
+      here = row.place
+    }
+  }
+
+  slow = house.timed_drives.filter(drive => drive.minutes > estimates[drive.from][drive.to] + 5)
+  if slow.is_empty() or listed.is_empty() { return "" }
+
+  worst = slow.sorted_by(drive => estimates[drive.from][drive.to] - drive.minutes)[0]
+  "TIME THESE DRIVES\n"
+    + "  You timed {house.places[worst.from].name} to {house.places[worst.to].name} at "
+    + "{worst.minutes} minutes, and its estimate is {estimates[worst.from][worst.to]}.\n"
+    + "  These drives are only estimated, so they may take longer too:\n{listed}\n"
 }
 
 fn read_rows(morning: Morning, lines: [Text]) -> List<Row> {

@@ -1,4 +1,4 @@
-// Mornings for tests, made without Python. Their places lie along one road, with home at 0.
+// Mornings for tests, most made without Python. Their places lie along one road, with home at 0.
 import json
 import random
 import ./clock
@@ -6,6 +6,7 @@ import ./events { Action, Event }
 import ./household { Adult, Car, Child, Household, Place, Seat, TimedDrive }
 import ./model
 import ./morning { Morning }
+import ./old_module { DriveMinutes }
 
 pub fn at(hour: Int, minute: Int) -> Int { hour * 60 + minute }
 
@@ -174,6 +175,25 @@ pub fn of_any_kind(seed: Int, child_count: Size) -> Morning {
   }
 
   morning
+}
+
+// Puts a household on the map, and times some of its drives, at about the minutes that make one
+// slow. Unlike the rest, this needs Python. Returns every drive's estimate too.
+pub fn partly_timed(seed: Int, child_count: Size) -> (Household, List<List<DriveMinutes>>) {
+  var rng = random.new(seed), house = of_any_kind(seed, child_count).house
+  for edit place in house.places {
+    (place.latitude, place.longitude) = (0.03 * rng.float(), 0.03 * rng.float())
+  }
+
+  var timed = replace(edit house.timed_drives, [])
+  estimates = Morning.timed(house).drives
+  rng.shuffle(edit timed)
+  timed.truncate(rng.below(12))
+  for edit drive in timed {
+    drive.minutes = estimates[drive.from][drive.to] + [0, 5, 5, 6, 6, 20][rng.below(6)]
+  }
+
+  (Household { ..house, timed_drives: timed }, estimates)
 }
 
 // Most of the numbers below `count`, in any order.
