@@ -91,9 +91,9 @@ section doesn't affect the exit code.
 - The old plan's late arrivals aren't listed.
 
 ## What's proved, checked and tested
-All of this takes Python's drive times as true. It's proved that the plan uses the times that Python
-gave, and only tested that those include the drives that you timed. A proof covers the runs that
-finish: none says that the command can't panic or take too long.
+All of this takes Python's drive times as true. It's proved that the command uses the times and
+estimates that Python gave, and only tested that the times include the drives that you timed. A proof
+covers the runs that finish: none says that the command can't panic or take too long.
 
 ### Checked on every run
 The search isn't proved. Its plan is checked before it's printed, and the command stops with a panic
@@ -121,6 +121,10 @@ plans that keep these rules (src/plan.stet, src/spare_room.stet):
 - **Missing rides are named** (src/report.stet, src/main.stet). If a child has no ride, the first
   thing printed begins NOT ARRANGED, and has their name and where the ride is from and to. Unless
   something fails, the exit code is 1 if a ride is missing, and 0 if none is.
+- **Drives to time are named** (src/slow_drives.stet, src/report.stet, src/main.stet). If a timed
+  drive is slow, the first thing printed names every drive of the new runs that was timed in neither
+  direction. The list that it's printed from has no others, and no pair of places twice. The drive
+  that's chosen for "You timed" is the one furthest above its estimate, or the first that ties.
 - **The reason that's chosen is true** (src/obstacles.stet), when it says that there's no driver, no
   seat or no driver for all the siblings, that going straight there is too long or too late or fits
   nobody's hours, that a sibling couldn't go alone, or that siblings could go separately. With no
@@ -132,9 +136,13 @@ plans that keep these rules (src/plan.stet, src/spare_room.stet):
   ones, given each old ride's driver and minutes. Working those out is only tested.
 
 ### Only tested
-- **The printed page,** apart from the naming of missing rides. For generated files, a test follows
-  the printed runs as a driver would, and holds them to the safety and time rules above. Others
-  check the words of each reason, that only missing rides are listed, and each figure in the table.
+- **The printed page,** apart from the naming of missing rides and drives to time. For generated
+  files, a test follows the printed runs as a driver would, and holds them to the safety and time
+  rules above. Others check the words of each reason, that only missing rides are listed, and each
+  figure in the table.
+- **The rest of TIME THESE DRIVES:** its place, words, order and minutes, that it prints no other
+  drives, and that it changes nothing else. For generated files, a test works the section out from
+  the printed runs.
 - **That a good file is accepted,** and that a mistake in one is named.
 - **That nobody else is left out who would simply fit.** The search is built to find any place in a
   spare car or a finished run. For siblings it gives up after 50,000 steps, which is always enough

@@ -24,9 +24,30 @@ spec fn notice(house: Household, who: Int) -> [u8] {
   "  {child.name} has no ride from {from.name} to {to.name}"
 }
 
+// If any timed drive is slow, the page has a line for each drive of the runs that wasn't timed, in
+// one direction or the other.
+pub spec fn asks_for_times(page: [u8], plan: Plan) -> Bool {
+  every from: Size {
+    every to: Size {
+      if slow_drives.has_slow_drive(plan.morning)
+          and slow_drives.rests_on_estimate(plan, from, to) {
+        page.contains(request(plan.morning, from, to))
+          or page.contains(request(plan.morning, to, from))
+      }
+    }
+  }
+}
+
+spec fn request(morning: Morning, from: Int, to: Int) -> [u8] {
+  start = morning.house.places.get(from) else return []
+  end = morning.house.places.get(to) else return []
+  "    {start.name} to {end.name}: "
+}
+
 // Rides that weren't arranged come first, where they can't be missed.
 pub fn describe(plan: Plan) -> Text {
   claim names_missing_rides(result, plan)
+  claim asks_for_times(result, plan)
 
   rest = drives_to_time(plan) + describe_runs(plan)
   if not plan.rides.has(none) { return rest }
@@ -36,6 +57,9 @@ pub fn describe(plan: Plan) -> Text {
 
 // Returns the section and the blank line that follows it, or nothing.
 fn drives_to_time(plan: Plan) -> Text {
+  claim asks_for_times(result, plan)
+  claim if not slow_drives.has_slow_drive(plan.morning) { result.is_empty() }
+
   morning = plan.morning
   slowest = slow_drives.slowest(morning) else return ""
   drives = slow_drives.only_estimated(plan)
