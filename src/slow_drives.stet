@@ -89,16 +89,8 @@ pub fn only_estimated(plan: Plan) -> List<Drive> {
   var found = List<Drive>()
   runs = plan.runs.sorted_by(run => run.adult)
   for done, run in runs {
-    invariant every earlier in runs[..done] {
-      covers(found, plan.morning.house, earlier, earlier.stops.size)
-    }
-
     for at in 1..run.stops.size {
-      invariant every earlier in runs[..done] {
-        covers(found, plan.morning.house, earlier, earlier.stops.size)
-      }
-
-      invariant covers(found, plan.morning.house, run, at)
+      invariant every earlier in runs[..done] { covers(found, plan.morning.house, earlier) }
 
       drive = Drive { from: run.stops[at - 1].place, to: run.stops[at].place }
       if drive.from == drive.to or was_timed(plan.morning.house, drive) { continue }
@@ -109,9 +101,9 @@ pub fn only_estimated(plan: Plan) -> List<Drive> {
   found
 }
 
-// Each drive between the run's first `count` stops was timed, or is in the list.
-spec fn covers(drives: [Drive], house: Household, run: Run, count: Int) -> Bool {
-  every at in 1..min(count, run.stops.size) {
+// Each of the run's drives was timed, or is in the list.
+spec fn covers(drives: [Drive], house: Household, run: Run) -> Bool {
+  every at in 1..run.stops.size {
     (from, to) = (run.stops[at - 1].place, run.stops[at].place)
     from == to or has_time(house, from, to) or is_listed(drives, from, to)
   }
