@@ -30,6 +30,7 @@ None.
 - Each trip ends as early as it can, which leaves room for traffic. Within that, children are
   picked up as late as they can be.
 - Siblings who could go together are told that they were crowded out, even if one couldn't go alone.
+- A number that's followed by "minutes" has a comma from 1,000 up. Other numbers have none.
 - Seats are offered in the order that the file lists them.
 - A timed drive counts for the way back too, unless that was timed as well.
 - A timed drive is slow if it's more than 5 minutes above the old module's estimate for it, whether
