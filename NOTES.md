@@ -12,23 +12,40 @@ None.
 5. The times can be kept: nobody is fetched before they're ready, left at a closed gate or late, no
    drive is given less time than it takes, and no adult or car is on two runs.
 6. No child is forgotten: each has a ride, or is named as not having one.
-7. No child is left out whose ride would simply have fitted, in a spare car or in a run as it stands.
-   For siblings, that's as far as the search can try every way (README.md gives the sizes).
+7. No child is left out whose ride would simply have fitted within every limit, in a spare car or in a
+   run as it stands. For siblings, that's as far as the search can try every way (README.md gives the
+   sizes).
 8. The household that's planned for is the one in the file.
 9. What the page says is true: each reason, each total, and each fault of the old plan's.
 10. If any timed drive is slow, every drive in the printed runs either has a time that the family
     gave or is listed under TIME THESE DRIVES. That list has no others.
 11. That section changes nothing else: not the plan, the rest of the page or the exit code. Missing
     rides are still named first.
+12. If the printed runs are followed, no child is at home with no adult for more minutes in total than
+    their `home_alone_minutes`, whether or not they have a ride. The page gives their true minutes.
+    No other rule is bent for this.
+13. A file with no `home_alone_minutes` is planned and printed as if there were no such field, and as
+    quickly.
 
 ## Other rules
-- The plan takes as many children as it can, and then drives least, so a far school tends to lose to
-  a near one. Ride times only decide between plans that drive equally far.
+- Within the limits, the plan takes as many children as it can, and then drives least, so a far school
+  tends to lose to a near one. Ride times only decide between plans that drive equally far.
 - A ride lasts from its pickup's time to its drop-off's, so it includes the stop for getting in.
   Driving time leaves out stops and waits.
-- A run may come home for a second load.
+- A run may come home for a second load, but only calls there midway to pick up or drop off.
 - Each trip ends as early as it can, which leaves room for traffic. Within that, children are
-  picked up as late as they can be.
+  picked up as late as they can be. Both give way to `home_alone_minutes`, but only as far as a limit
+  needs. Where either of two trips could wait, the one that would have ended first keeps its time.
+- A child who starts at home is there until their pickup, or all morning with no ride. One whose ride
+  ends at home is there from their drop-off. Children never mind each other.
+- An adult is in from `free_from` to `back_by`, even with no run or no car, except from a printed stop
+  at home until their next one, if they go elsewhere between. Leaving as another returns leaves no gap.
+- When any child has a limit, an adult with an empty car waits at home if the stop before or after is
+  there, and the run shows `Back home` or `Set off` for it. The old plan is measured as if its adults
+  did too, and the limits that it breaks follow its other faults, in the file's order.
+- When any child has a limit, a child who's crowded out "could go if others stayed behind with an
+  adult". Each reason is chosen with the limits ignored.
+- `"home_alone_minutes": null` means no limit, as `"from": null` means home.
 - Siblings who could go together are told that they were crowded out, even if one couldn't go alone.
 - A number that's followed by "minutes" has a comma from 1,000 up. Other numbers have none.
 - Seats are offered in the order that the file lists them.
