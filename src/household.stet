@@ -27,6 +27,7 @@ pub data Child {
   seat_kind: Text,
   drivers: List<Size>,
   party: Size,  // Siblings who travel together share this number, and nobody else does.
+  home_alone_limit: Minutes? = none,  // The most time in total at home with no adult.
 }
 
 pub data Household {
@@ -37,4 +38,8 @@ pub data Household {
   cars: List<Car>,
   adults: List<Adult>,
   children: List<Child>,
+}
+
+pub fn Household.has_home_alone_limit(self) -> Bool {
+  @children.any(child => child.home_alone_limit is not none)
 }

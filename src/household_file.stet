@@ -14,7 +14,7 @@ data SeatEntry { name: Name, fits: List<Name> }
 data CarEntry { name: Name, seats: List<SeatEntry> }
 data AdultEntry { name: Name, cars: List<Name>, free_from: Text, back_by: Text }
 
-// Nothing that keeps a child safe has a default.
+// Nothing that keeps a child safe on a ride has a default.
 data ChildEntry {
   name: Name,
   from: Name?,
@@ -25,6 +25,7 @@ data ChildEntry {
   ride_limit_minutes: SomeMinutes,
   seat: Name,
   drivers: List<Name>,
+  home_alone_minutes: Minutes?,
 }
 
 data File is Json {
@@ -111,6 +112,7 @@ spec fn is_child(
     and refer_to(entry.drivers, adults, child.drivers)
     and child.seat_kind == unicode.name_key(entry.seat)
     and child.ride_limit == entry.ride_limit_minutes
+    and child.home_alone_limit == entry.home_alone_minutes
     and refers_to(entry.to, places, child.to)
     and child.from != child.to
     and clock.is_time(entry.ready_at, child.ready_at)
@@ -279,6 +281,7 @@ fn read_child(entry: ChildEntry, party: Size, home: Size, places: Names, adults:
     seat_kind: unicode.name_key(entry.seat),
     drivers: adults.find_all(entry.drivers, name),
     party,
+    home_alone_limit: entry.home_alone_minutes,
   }
 }
 

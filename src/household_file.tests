@@ -32,7 +32,8 @@ test "names become positions, and times become minutes" {
 
 // The proof doesn't say that a file is accepted, or what its fields are called.
 test "a household that's written out reads back the same" (seed: Int, size: u8) {
-  var house = samples.of_any_kind(seed, Int(size % 13)).house
+  morning = samples.of_any_kind(seed, Int(size % 13))
+  var house = each(morning, samples.with_limits(morning, seed, 1440)).house
   for at, edit place in house.places { (place.latitude, place.longitude) = (F64(at), -F64(at)) }
 
   var got = read(samples.as_file(house))
@@ -106,6 +107,13 @@ test "a field that's misspelled, missing or out of range is named" {
   expect mistake(`, "drivers": ["Ruth"]`, "").contains("children[0].drivers")
   expect mistake(`minutes": 25`, `minutes": 0`).contains("children[0].ride_limit_minutes")
   expect mistake("52.600", "152.6").contains("places[0].latitude")
+}
+
+test "a limit on time at home with no adult is a whole number from 0 to 1440" {
+  field = `25, "home_alone_minutes": `
+  expect mistake("25}", field + each("0}", "1440}", "null}")) == "accepted"
+  expect mistake("25}", field + each("-1}", "1441}", "2.5}", `"5"}`, "true}"))
+    .contains("children[0].home_alone_minutes")
 }
 
 test "a damaged file is read or refused, and never panics" (position: u16, new_byte: u8?) {

@@ -177,6 +177,18 @@ pub fn of_any_kind(seed: Int, child_count: Size) -> Morning {
   morning
 }
 
+// Limits the time that most children, and always the first, may be at home with no adult.
+pub fn with_limits(take morning: Morning, seed: Int, longest: Size) -> Morning {
+  var rng = random.new(seed)
+  for who in 0..morning.house.children.size {
+    if who > 0 and rng.chance(0.3) { continue }
+    limit = if rng.chance(0.3) { 0 } else { rng.between(0, longest) }
+    morning.house.children[who].home_alone_limit = limit
+  }
+
+  morning
+}
+
 // Puts a household on the map, and times some of its drives, at about the minutes that make one
 // slow. Unlike the rest, this needs Python. Returns every drive's estimate too.
 pub fn partly_timed(seed: Int, child_count: Size) -> (Household, List<List<DriveMinutes>>) {
@@ -267,6 +279,7 @@ pub fn as_file(house: Household) -> Text {
         ("gate_opens", json.quote(clock.show(rider.gate_opens))),
         ("due_by", json.quote(clock.show(rider.due_by))),
         ("ride_limit_minutes", "{rider.ride_limit}"),
+        ("home_alone_minutes", rider.home_alone_limit.map(limit => "{limit}") else ""),
       ]))),
     ),
     (
