@@ -116,7 +116,8 @@ test "if the timed drives can't be estimated, nothing is planned" with scenarios
 // Every drive is timed in the file, so Python should give back the sample's own times.
 test "from any file to its page, every rule is kept" (seed: Int, size: u8) with scenarios {
   set_time_limit(120s)
-  morning = samples.of_any_kind(seed, Int(size % 13))
+  unlimited = samples.of_any_kind(seed, Int(size % 13))
+  morning = each(unlimited, samples.with_limits(unlimited, seed, 60))
   run_on(samples.as_file(morning.house), "family.json --rounds 10", ran => {
     taken = page.expect_safe_runs(morning, ran.stdout)
     for who, child in morning.house.children {

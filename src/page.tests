@@ -133,11 +133,36 @@ fn expect_safe_rides(morning: Morning, adult: Size, car: Size, rows: [Row]) -> L
       expect row.place == child.to and child.gate_opens <= row.time <= child.due_by
       expect row.time - sitter.since <= child.ride_limit
       order.push(Event { child: who, action: :drop_off })
+    } else if 0 < at < rows.size - 1 {
+      expect morning.house.has_home_alone_limit() and aboard.is_empty()
+      expect_wait_at_home(morning, rows[at - 1], row, rows[at + 1])
     } else {
       expect (at, row.job) == (0, "Set off") or (at, row.job) == (rows.size - 1, "Back home")
+    }
+
+    // No time is spent on the road that could have been spent at home.
+    if morning.house.has_home_alone_limit()
+        and aboard.is_empty()
+        and rows.get(at + 1) is some(next) {
+      if (row.place == morning.house.home) != (next.place == morning.house.home) {
+        expect next.time - row.time == morning.gap(row.place, next.place)
+      }
     }
   }
 
   expect aboard.is_empty()
   order
+}
+
+// A line with no child in it, in the middle of a run, is part of a call at home for some child.
+fn expect_wait_at_home(morning: Morning, before: Row, row: Row, after: Row) {
+  home = morning.house.home
+  expect row.place == home
+  if row.job == "Back home" {
+    expect before.place != home and after.place == home and after.time > row.time
+    expect after.job.starts_with("Pick up")
+  } else {
+    expect row.job == "Set off" and before.job.starts_with("Drop off")
+    expect before.place == home and after.place != home and before.time < row.time
+  }
 }

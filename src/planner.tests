@@ -1,4 +1,5 @@
 import ./household { Child }
+import ./plan { Ride }
 import ./samples { along_a_road, at, child }
 
 test "a run starts and ends at home, even if its rides don't" {

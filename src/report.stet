@@ -159,7 +159,8 @@ fn jobs_at(plan: Plan, which: Size, stop: Size) -> List<Text> {
   }
 
   jobs = drop_offs + pickups
-  if not jobs.is_empty() { jobs } else if stop == 0 { ["Set off"] } else { ["Back home"] }
+  if not jobs.is_empty() { return jobs }
+  if stop == 0 or run.stops[stop - 1].place == house.home { ["Set off"] } else { ["Back home"] }
 }
 
 fn unarranged(plan: Plan) -> Text {

@@ -19,6 +19,28 @@ test "a run lists its stops in order, with drop-offs before pickups" {
     """
 }
 
+test "if any child has a limit, an adult with an empty car waits at home" {
+  kai = Child { ..child("Kai", 0), from: 1, drivers: [0], gate_opens: 0, due_by: at(7, 24) }
+  leo = Child { ..kai, name: "Leo", to: 2, gate_opens: at(8, 0), due_by: at(8, 0), ride_limit: 12 }
+  mia = Child { ..child("Mia", 1), drivers: [0], ready_at: at(8, 40), home_alone_limit: 1440 }
+  expect describe_runs(planner.make_plan(along_a_road([kai, leo, mia]), 20)) == """
+    Ann, in the van: 80 minutes of driving
+      07:00  Home      Set off
+      07:12  School 1  Pick up Kai (seat: seat 0)
+      07:24  Home      Drop off Kai
+      07:36  Home      Set off
+      07:48  School 1  Pick up Leo (seat: seat 0)
+      08:00  School 2  Drop off Leo
+      08:22  Home      Back home
+      08:40  Home      Pick up Mia (seat: seat 0)
+      08:52  School 1  Drop off Mia
+      09:04  Home      Back home
+
+    Bob has no run.
+
+    """
+}
+
 test "rides that weren't arranged come first, with their reasons" {
   var morning = along_a_road([child("Mia", 1), Child { ..child("Leo", 4), ride_limit: 30 }])
   morning.house.children[1].party = 0
