@@ -124,6 +124,9 @@ test "from any file to its page, every rule is kept" (seed: Int, size: u8) with 
       expect ran.stdout.count("  {child.name} has no ride from ") == Int(not taken.has(who))
     }
 
+    section = page.times_alone(morning, ran.stdout)
+    expect ran.stdout.count("At home with no adult") == Int(not section.is_empty())
+    expect section.is_empty() or ran.stdout.contains("\n\n{section}\nCompared with")
     expect ran.exit_code == if taken.size == morning.house.children.size { 0 } else { 1 }
     expect ran.stderr == ""
   })

@@ -2,6 +2,7 @@
 // the page and the household, so it covers all that lies between them.
 import ./clock
 import ./events { Event }
+import ./household { Child }
 import ./model
 import ./morning { Morning }
 import ./old_module { DriveMinutes }
@@ -74,6 +75,59 @@ pub fn drives_to_time(morning: Morning, estimates: [List<DriveMinutes>], page: S
     + "  You timed {house.places[worst.from].name} to {house.places[worst.to].name} at "
     + "{worst.minutes} minutes, and its estimate is {estimates[worst.from][worst.to]}.\n"
     + "  These drives are only estimated, so they may take longer too:\n{listed}\n"
+}
+
+// Works out the section "At home with no adult" from the printed runs. It's empty if there should
+// be none.
+pub fn times_alone(morning: Morning, page: Str) -> Text {
+  house = morning.house
+  var section = ""
+  for child in house.children {
+    limit = child.home_alone_limit else continue
+    alone = minutes_alone(morning, page, child)
+    starts = alone.filter(minute => not alone.has(minute - 1))
+    ends = alone.filter(minute => not alone.has(minute + 1))
+    stretches =
+      List.filled_by(starts.size, at => "{clock.show(starts[at])} to {clock.show(ends[at] + 1)}")
+    section.add(
+      "  {child.name}: " + match alone.size {
+        0 => "never\n"
+        1 => "1 minute of the {limit} allowed ({stretches[0]})\n"
+        else => "{alone.size} minutes of the {limit} allowed ({stretches.join(", ")})\n"
+      }
+    )
+  }
+
+  if section.is_empty() { "" } else { "At home with no adult\n" + section }
+}
+
+fn minutes_alone(morning: Morning, page: Str, child: Child) -> List<Int> {
+  house = morning.house
+  var counted = Set<Int>(), minded = Set<Int>()
+  var (arrives, leaves) = (if child.from == house.home { 0 } else { 1440 }, 1440)
+  for adult in house.adults {
+    lines = page.split_text("\n\n").first_where(section => section.starts_with(adult.name))
+      else panic("each adult has a section")
+    rows = read_rows(morning, lines.lines()[1..].map(line => "{line}"))
+    var out = Set<Int>(), last_at_home = 0
+    for at, row in rows {
+      if row.place != house.home { continue }
+      if at > last_at_home + 1 {
+        for minute in rows[last_at_home].time..row.time { _ = out.add(minute) }
+      }
+
+      last_at_home = at
+      if row.job.starts_with("Pick up {child.name} (") { leaves = row.time }
+      if row.job == "Drop off {child.name}" { arrives = row.time }
+    }
+
+    for minute in adult.free_from..adult.back_by {
+      _ = counted.add(minute)
+      if not out.has(minute) { _ = minded.add(minute) }
+    }
+  }
+
+  counted.difference(minded).keys().filter(minute => arrives <= minute < leaves).sorted()
 }
 
 fn read_rows(morning: Morning, lines: [Text]) -> List<Row> {

@@ -1,7 +1,8 @@
-// Words a plan for the family: each adult's run, the rides that couldn't be arranged, and any
-// drives to time.
+// Words a plan for the family: each adult's run, the rides that couldn't be arranged, any drives to
+// time, and the time that children are at home with no adult.
 import unicode
 import ./clock
+import ./home_alone
 import ./household { Household }
 import ./morning { Morning }
 import ./obstacles
@@ -88,7 +89,27 @@ fn describe_runs(plan: Plan) -> Text {
     })
   }
 
+  if plan.morning.house.has_home_alone_limit() { sections.push(times_alone(plan)) }
   sections.join("\n")
+}
+
+fn times_alone(plan: Plan) -> Text {
+  house = plan.morning.house
+  var text = "At home with no adult\n"
+  for who, child in house.children {
+    limit = child.home_alone_limit else continue
+    total = home_alone.total(house, plan.runs, who, plan.rides[who])
+    if total == 0 {
+      text.add("  {child.name}: never\n")
+      continue
+    }
+
+    stretches = home_alone.stretches(house, plan.runs, who, plan.rides[who])
+      .map(stretch => "{clock.show(stretch.from)} to {clock.show(stretch.until)}")
+    text.add("  {child.name}: {minutes(total)} of the {limit} allowed ({stretches.join(", ")})\n")
+  }
+
+  text
 }
 
 pub fn minutes(count: Int) -> Text { count.with_noun("minute") }

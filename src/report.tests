@@ -38,6 +38,22 @@ test "if any child has a limit, an adult with an empty car waits at home" {
 
     Bob has no run.
 
+    At home with no adult
+      Mia: never
+
+    """
+}
+
+test "each child with a limit is listed, with their minutes alone" {
+  ivy = Child { ..child("Ivy", 1), seat_kind: "cot", home_alone_limit: 1440 }
+  mia = Child { ..child("Mia", 1), drivers: [0], home_alone_limit: 0 }
+  var morning = along_a_road([mia, child("Kai", 1), ivy])
+  morning.house.adults[1].back_by = at(8, 11)
+  expect times_alone(planner.make_plan(morning, 20)) == """
+    At home with no adult
+      Mia: never
+      Ivy: 1 minute of the 1440 allowed (08:11 to 08:12)
+
     """
 }
 

@@ -1,0 +1,131 @@
+// Measures the time that a child is at home with no adult, if some runs are followed. A minute is
+// named by its start, so 08:11 to 08:16 is the five minutes 08:11 to 08:15.
+//
+// As in plan.stet, each rule is written twice on purpose.
+import ./clock { Minute, minutes_per_day }
+import ./household { Household }
+import ./plan { Ride, Run }
+
+pub data Stretch { from: Int, until: Int }
+
+// The minutes in all that the child is at home with no adult.
+pub spec fn time_alone(house: Household, runs: [Run], who: Int, ride: Ride?) -> Int {
+  range_list(0, minutes_per_day).count(minute => is_alone(house, runs, who, ride, minute))
+}
+
+pub spec fn is_alone(house: Household, runs: [Run], who: Int, ride: Ride?, minute: Int) -> Bool {
+  is_counted(house, minute)
+    and is_at_home(house, runs, who, ride, minute)
+    and every adult in 0..house.adults.size { not is_in(house, runs, adult, minute) }
+}
+
+pub spec fn is_counted(house: Household, minute: Int) -> Bool {
+  any adult in house.adults { adult.free_from <= minute < adult.back_by }
+}
+
+pub spec fn is_at_home(house: Household, runs: [Run], who: Int, entry: Ride?, minute: Int) -> Bool {
+  child = house.children.get(who) else return false
+  ride = entry else return child.from == house.home
+  run = runs.get(ride.run) else return false
+  pickup = run.stops.get(ride.on) else return false
+  drop_off = run.stops.get(ride.off) else return false
+  (child.from == house.home and minute < pickup.time)
+    or (child.to == house.home and minute >= drop_off.time)
+}
+
+// Within their hours, an adult is only out between two stops that aren't both at home.
+pub spec fn is_in(house: Household, runs: [Run], who: Int, minute: Int) -> Bool {
+  adult = house.adults.get(who) else return false
+  adult.free_from <= minute < adult.back_by and every run in runs {
+    every at in 1..run.stops.size {
+      (last, next) = (run.stops[at - 1], run.stops[at])
+      if run.adult == who and last.time <= minute < next.time {
+        last.place == house.home and next.place == house.home
+      }
+    }
+  }
+}
+
+pub fn total(house: Household, runs: [Run], who: Size, ride: Ride?) -> Int {
+  claim result == time_alone(house, runs, who, ride)
+
+  var count = 0
+  for minute in 0..minutes_per_day {
+    if check_alone(house, runs, who, ride, minute) { count += 1 }
+  }
+
+  count
+}
+
+// Lists the child's minutes alone in order, joining those that touch.
+pub fn stretches(house: Household, runs: [Run], who: Size, ride: Ride?) -> List<Stretch> {
+  claim every minute in 0..minutes_per_day {
+    is_alone(house, runs, who, ride, minute)
+      == any stretch in result { stretch.from <= minute < stretch.until }
+  }
+
+  claim every stretch in result { 0 <= stretch.from < stretch.until < minutes_per_day }
+  claim every at in 1..result.size { result[at - 1].until < result[at].from }
+
+  var found = List<Stretch>()
+  for minute in 0..minutes_per_day {
+    if not check_alone(house, runs, who, ride, minute) { continue }
+    if found.last()?.until == minute {
+      found[found.size - 1].until += 1
+    } else {
+      found.push(Stretch { from: minute, until: minute + 1 })
+    }
+  }
+
+  found
+}
+
+fn check_alone(house: Household, runs: [Run], who: Size, ride: Ride?, minute: Minute) -> Bool {
+  claim result == is_alone(house, runs, who, ride, minute)
+
+  if not check_counted(house, minute) or not check_at_home(house, runs, who, ride, minute) {
+    return false
+  }
+
+  every adult in 0..house.adults.size { not check_in(house, runs, adult, minute) }
+}
+
+pub fn check_counted(house: Household, minute: Minute) -> Bool {
+  claim result == is_counted(house, minute)
+
+  house.adults.any(adult => minute >= adult.free_from and minute < adult.back_by)
+}
+
+pub fn check_at_home(
+  house: Household,
+  runs: [Run],
+  who: Size,
+  entry: Ride?,
+  minute: Minute,
+) -> Bool {
+  claim result == is_at_home(house, runs, who, entry, minute)
+
+  child = house.children[who]
+  ride = entry else return child.from == house.home
+  stops = runs[ride.run].stops
+  (pickup, drop_off) = (stops[ride.on], stops[ride.off])
+  if child.from == house.home and pickup.time > minute { return true }
+  child.to == house.home and drop_off.time <= minute
+}
+
+pub fn check_in(house: Household, runs: [Run], who: Size, minute: Minute) -> Bool {
+  claim result == is_in(house, runs, who, minute)
+
+  adult = house.adults[who]
+  if minute < adult.free_from or minute >= adult.back_by { return false }
+  for run in runs {
+    if run.adult != who { continue }
+    for at in 1..run.stops.size {
+      (last, next) = (run.stops[at - 1], run.stops[at])
+      is_away = last.place != house.home or next.place != house.home
+      if is_away and minute >= last.time and minute < next.time { return false }
+    }
+  }
+
+  true
+}
