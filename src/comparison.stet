@@ -110,5 +110,10 @@ fn describe_fault(morning: Morning, fault: Fault) -> Text {
       "{house.adults[adult].name} isn't approved to drive {house.children[who].name}"
     :no_seats(car) => "Not every child in {house.cars[car].name} has a suitable seat"
     :split(who) => "{report.party_names(morning, who)} don't travel together"
+    :left_alone(who, minutes) => {
+      child = house.children[who]
+      limit = child.home_alone_limit else panic("only a child with a limit can be over it")
+      "{child.name} is at home with no adult for {report.minutes(minutes)}, and the limit is {limit}"
+    }
   }
 }

@@ -38,6 +38,10 @@ test "each kind of fault names who it's about" {
   expect describe_fault(morning, :split(0)) == "Mia and Leo don't travel together"
   expect describe_fault(morning, :not_approved(0, 1)) == "Bob isn't approved to drive Mia"
   expect describe_fault(morning, :no_seats(1)) == "Not every child in the mini has a suitable seat"
+
+  morning.house.children[1].home_alone_limit = 0
+  expect describe_fault(morning, :left_alone(1, 1))
+    == "Leo is at home with no adult for 1 minute, and the limit is 0"
 }
 
 // The proofs stop at the numbers, so this checks that each lands in its own row and column.

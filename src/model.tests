@@ -151,6 +151,58 @@ pub fn could_join(morning: Morning, adult: Size, car: Size, order: [Event], part
     and can_be_seated(morning, car, order)
 }
 
+// A run's events, with a time for each.
+pub data Timed { adult: Size, order: List<Event>, times: List<Int> }
+
+// Says whether the run has its adult out for this minute. With an empty car, they leave home at
+// the last moment and come straight back.
+fn is_out(morning: Morning, run: Timed, minute: Int) -> Bool {
+  home = morning.house.home
+  var aboard = 0, here = home, since = -1
+  for at, event in run.order {
+    place = place_of(morning, event)
+    var (from, until) = (since, run.times[at])
+    if aboard == 0 and here == home { from = max(from, until - morning.gap(here, place)) }
+    if aboard == 0 and place == home { until = min(until, from + morning.gap(here, place)) }
+    if (here != home or place != home) and from <= minute < until { return true }
+    aboard += if event.action is :pick_up { 1 } else { -1 }
+    (here, since) = (place, run.times[at])
+  }
+
+  since <= minute < since + morning.gap(here, home)
+}
+
+// Each child's minutes at home with no adult.
+pub fn minutes_alone(morning: Morning, runs: [Timed]) -> List<Int> {
+  house = morning.house
+  var alone = List.filled(house.children.size, 0)
+  first = house.adults.map(adult => adult.free_from).min() else 0
+  last = house.adults.map(adult => adult.back_by).max() else 0
+  for minute in first..last {
+    var is_counted = false, is_minded = false
+    for who, adult in house.adults {
+      if not (adult.free_from <= minute < adult.back_by) { continue }
+      is_counted = true
+      if not runs.any(run => run.adult == who and is_out(morning, run, minute)) { is_minded = true }
+    }
+
+    if is_minded or not is_counted { continue }
+    for who, child in house.children {
+      var is_home = child.from == house.home
+      for run in runs {
+        for at, event in run.order {
+          if event.child != who or run.times[at] > minute { continue }
+          is_home = event.action is :drop_off and child.to == house.home
+        }
+      }
+
+      if is_home { alone[who] += 1 }
+    }
+  }
+
+  alone
+}
+
 // The children who travel with this one, who is among them.
 pub fn party_of(morning: Morning, who: Size) -> List<Size> {
   children = morning.house.children

@@ -1,9 +1,13 @@
 // What the old module would have planned, measured by the same rules as the new plan.
 import ./events { Event }
+import ./home_alone
 import ./household { Household }
 import ./morning { Morning }
 import ./old_module { OldModule, OldRun }
+import ./plan { Proposal }
+import ./route { Crew }
 import ./seating
+import ./stops
 
 pub data OldRide { adult: Size, minutes: Int }
 
@@ -13,6 +17,7 @@ pub type Fault =
   | not_approved(child: Size, adult: Size)
   | no_seats(car: Size)
   | split(child: Size)  // The first of the siblings.
+  | left_alone(child: Size, minutes: Int)
 
 // `rides` has an entry for each child, which is none if the old module left them out.
 pub data OldPlan { driving: Int, rides: List<OldRide?>, faults: List<Fault> }
@@ -37,7 +42,7 @@ spec fn blames_the_right_rides(house: Household, rides: [OldRide?], faults: [Fau
         :not_approved(who, adult) => who < rides.size
           and rides[who]?.adult == adult
           and not house.children[who].drivers.has(adult)
-        :no_seats(_) | :split(_) => true
+        :no_seats(_) | :split(_) | :left_alone(_, _) => true
       }
     }
 }
@@ -56,10 +61,7 @@ pub fn OldPlan.of(morning: Morning) -> OldPlan {
   for run in runs {
     invariant every fault in faults { fault is :no_seats(_) }
 
-    order = run.stops.map(stop => {
-      Event { child: stop.child, action: if stop.is_pickup { :pick_up } else { :drop_off } }
-    })
-
+    order = order_of(run)
     driving += events.driving(morning, order)
     split.extend(events.split_parties(house, order))
     split.extend(partly_taken(house, order))
@@ -78,7 +80,38 @@ pub fn OldPlan.of(morning: Morning) -> OldPlan {
     if ride.minutes > child.ride_limit { faults.push(:too_long(who, ride.minutes)) }
   }
 
+  if house.has_home_alone_limit() { faults.append(broken_limits(morning, runs)) }
   OldPlan { driving, rides, faults }
+}
+
+fn order_of(run: OldRun) -> List<Event> {
+  run.stops.map(stop => {
+    Event { child: stop.child, action: if stop.is_pickup { :pick_up } else { :drop_off } }
+  })
+}
+
+// Gives the old runs the stops that new ones would have, and measures those.
+fn broken_limits(morning: Morning, runs: [OldRun]) -> List<Fault> {
+  claim every fault in result { fault is :left_alone(_, _) }
+
+  house = morning.house
+  var followed = Proposal { runs: [], rides: List.filled(house.children.size, none) }
+  for run in runs {
+    if run.stops.is_empty() { continue }
+    times = run.stops.map(stop => Int(stop.time))
+    any_seats: List<Size> = List.filled(times.size, 0)
+    crew = Crew { adult: run.adult, car: run.car }
+    stops.add_run(edit followed, morning, crew, order_of(run), times, any_seats)
+  }
+
+  var faults = List<Fault>()
+  for who, child in house.children {
+    limit = child.home_alone_limit else continue
+    minutes = home_alone.total(house, followed.runs, who, followed.rides[who])
+    if minutes > limit { faults.push(:left_alone(who, minutes)) }
+  }
+
+  faults
 }
 
 // Lists the parties that have some of their children among these events, but not all.

@@ -116,13 +116,19 @@ test "siblings on two runs are split, even if one adult drives both" {
 fn expect_measured(morning: Morning, runs: [OldRun], measured: OldPlan) {
   house = morning.house
   var rides: List<OldRide?> = List.filled(house.children.size, none)
-  var driving = 0, faults = Set<Fault>()
+  var driving = 0, faults = Set<Fault>(), timed = List<model.Timed>()
   for run in runs {
     order = run.stops.map(stop => {
       Event { child: stop.child, action: if stop.is_pickup { :pick_up } else { :drop_off } }
     })
 
     driving += model.driving(morning, order)
+    timed.push(model.Timed {
+      adult: run.adult,
+      order,
+      times: run.stops.map(stop => Int(stop.time)),
+    })
+
     if not model.can_be_seated(morning, run.car, order) { _ = faults.add(:no_seats(run.car)) }
     for who, rider in house.children {
       [on, off] = run.stops.filter(stop => stop.child == who) else continue
@@ -145,12 +151,21 @@ fn expect_measured(morning: Morning, runs: [OldRun], measured: OldPlan) {
     }
   }
 
+  var last_faults = List<Fault>()
+  for who, minutes in model.minutes_alone(morning, timed) {
+    limit = house.children[who].home_alone_limit else continue
+    if minutes > limit { last_faults.push(:left_alone(who, minutes)) }
+  }
+
+  faults.extend(last_faults)
+  expect measured.faults.last_items(last_faults.size) == last_faults
   expect measured.driving == driving and measured.rides == rides
   expect Set.of(measured.faults) == faults and measured.faults.size == faults.size
 }
 
 test "the old module's plan is measured by the rules" (seed: Int, size: u8) {
-  morning = samples.of_any_kind(seed, Int(size % 9))
+  unlimited = samples.of_any_kind(seed, Int(size % 9))
+  morning = each(unlimited, samples.with_limits(unlimited, seed, 30))
   expect_measured(morning, OldModule.plan(morning.house, morning.drives), OldPlan.of(morning))
 }
 
@@ -158,7 +173,8 @@ test "the old module's plan is measured by the rules" (seed: Int, size: u8) {
 test "so is any other plan that it might give" (seed: Int, size: u8) {
   count = Int(size % 8)
   var rng = random.new(seed), time = 0
-  morning = samples.of_any_kind(seed, count)
+  unlimited = samples.of_any_kind(seed, count)
+  morning = each(unlimited, samples.with_limits(unlimited, seed, 30))
   var runs = List.filled_by(3, _ => OldRun {
     adult: rng.below(morning.house.adults.size),
     car: rng.below(morning.house.cars.size),

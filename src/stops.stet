@@ -1,4 +1,5 @@
 // Turns timed events into the stops that a driver follows.
+import ./clock { minutes_per_day }
 import ./events { Event }
 import ./morning { Morning }
 import ./plan { Proposal, Ride, Run, Stop }
@@ -16,7 +17,9 @@ pub fn add_run(
 ) {
   house = morning.house
   waits_at_home = house.has_home_alone_limit()
-  leaves = times[0] - morning.gap(house.home, order[0].place(house))
+
+  // An old plan's run may overhang the day. No minute outside it is in any adult's hours.
+  leaves = max(times[0] - morning.gap(house.home, order[0].place(house)), 0)
   var stops: List<Stop> = [Stop { place: house.home, time: leaves }], stop_of = List<Size>()
   var aboard = 0
   for at, event in order {
@@ -35,7 +38,7 @@ pub fn add_run(
   }
 
   last = stops[stops.size - 1]
-  back = last.time + morning.gap(last.place, house.home)
+  back = min(last.time + morning.gap(last.place, house.home), minutes_per_day - 1)
   _ = stop_at(edit stops, Stop { place: house.home, time: back })
   proposal.runs.push(Run { adult: crew.adult, car: crew.car, stops })
 }
