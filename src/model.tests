@@ -203,6 +203,39 @@ pub fn minutes_alone(morning: Morning, runs: [Timed]) -> List<Int> {
   alone
 }
 
+pub fn keeps_limits(morning: Morning, runs: [Timed]) -> Bool {
+  alone = minutes_alone(morning, runs)
+  every who, child in morning.house.children { alone[who] <= (child.home_alone_limit else 1440) }
+}
+
+// Every way to time the run, by trying each minute for each event in turn.
+pub fn every_timing(morning: Morning, adult: Size, order: [Event]) -> List<Timed> {
+  driver = morning.house.adults[adult]
+  all = bounds(morning, adult, order)
+  var starts: List<List<Int>> = [List.filled(order.size, 0) + [driver.free_from, driver.back_by, 0]]
+  for at in 0..order.size {
+    known =
+      all.filter(b => [b.earlier, b.later].all(moment => moment <= at or moment >= order.size))
+    var longer = List<List<Int>>()
+    for edit moments in starts {
+      for time in driver.free_from..=driver.back_by {
+        moments[at] = time
+        if known.all(b => moments[b.later] - moments[b.earlier] <= b.most) { longer.push(moments) }
+      }
+    }
+
+    starts = longer
+  }
+
+  starts.map(moments => Timed { adult, order, times: moments[..order.size] })
+}
+
+// Takes an adult and their events for each of two runs.
+pub fn can_keep_limits(morning: Morning, runs: [(Size, List<Event>)]) -> Bool {
+  timings = runs.map(((adult, order)) => every_timing(morning, adult, order))
+  timings[0].any(first => timings[1].any(second => keeps_limits(morning, [first, second])))
+}
+
 // The children who travel with this one, who is among them.
 pub fn party_of(morning: Morning, who: Size) -> List<Size> {
   children = morning.house.children

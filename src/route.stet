@@ -3,7 +3,7 @@ import ./events { Event }
 import ./household { Household }
 import ./morning { Morning }
 import ./seating
-import ./timetable
+import ./timetable { Leeway }
 
 pub data Crew { adult: Size, car: Size }
 
@@ -31,7 +31,7 @@ const most_steps = 50_000
 pub fn Route.empty(crew: Crew) -> Route { Route { crew } }
 
 // Returns none if the events can't be timed or seated, or split siblings.
-fn Route.of(morning: Morning, crew: Crew, order: [Event]) -> Route? {
+pub fn Route.of(morning: Morning, crew: Crew, order: [Event]) -> Route? {
   house = morning.house
   times = try timetable.times(morning, house.adults[crew.adult], order)
   if not events.split_parties(house, order).is_empty() { return none }
@@ -49,6 +49,10 @@ fn Route.of(morning: Morning, crew: Crew, order: [Event]) -> Route? {
     seats,
     cost: Cost { driving: events.driving(morning, order), riding },
   }
+}
+
+pub fn Route.leeway(self, morning: Morning) -> Leeway {
+  Leeway.of(morning, morning.house.adults[@crew.adult], @order) else panic("a route can be timed")
 }
 
 // Returns none in the rare case that the rest no longer fit, because a drive that the family timed

@@ -189,6 +189,59 @@ pub fn with_limits(take morning: Morning, seed: Int, longest: Size) -> Morning {
   morning
 }
 
+// A morning of about 20 minutes, so that a model can try every time for every stop. It has limits
+// on time alone, many rides to home, and sometimes a third adult with no car.
+pub fn brief(seed: Int, child_count: Size) -> Morning {
+  var rng = random.new(seed), morning = at_random(Int(rng.below(1 << 30)), child_count)
+  edit house = morning.house
+  house.stop_minutes = rng.below(2)
+  for edit rider in house.children {
+    rider.from = if rng.chance(0.6) { 0 } else { rng.between(1, 3) }
+    rider.to = if rider.from != 0 and rng.chance(0.6) { 0 } else { rider.from % 3 + 1 }
+    if rider.from == 0 { rider.to = rng.between(1, 3) }
+    rider.gate_opens = at(8, 2) + rng.below(12)
+    rider.ready_at = rider.gate_opens - rng.between(1, 9)
+    rider.due_by = rider.gate_opens + rng.below(8)
+    rider.ride_limit = rng.between(3, 9)
+  }
+
+  for edit adult in house.adults {
+    adult.free_from = at(7, 56) + if rng.chance(0.3) { rng.below(12) } else { 0 }
+    adult.back_by = at(8, 22) - if rng.chance(0.3) { rng.below(14) } else { 0 }
+  }
+
+  if rng.chance(0.3) {
+    free_from = at(8, 0) + rng.below(14)
+    house.adults.push(Adult { name: "Cy", cars: [], free_from, back_by: free_from + rng.below(6) })
+  }
+
+  for from in 0..5 {
+    for to in 0..5 {
+      if from != to { morning.drives[from][to] = rng.between(1, 3) }
+    }
+  }
+
+  with_limits(morning, Int(rng.below(1 << 30)), 5)
+}
+
+// Shares most of a brief morning's children between Ann and Bob. The runs are in about the order of
+// the children's times, and any seat will do, so that many of them can be driven.
+pub fn brief_runs(seed: Int) -> (Morning, List<List<Event>>) {
+  var rng = random.new(seed), morning = brief(seed, rng.between(2, 5))
+  morning.house.cars = List.filled(2, car("", ["belt", "belt", "belt"]))
+  var runs = List.filled(2, List<(Int, Event)>())
+  for who in 0..morning.house.children.size {
+    edit rider = morning.house.children[who]
+    (rider.seat_kind, rider.party) = ("belt", who)
+    edit run = runs.get(rng.below(7) / 3) else continue
+    off = rider.gate_opens + rng.below(3)
+    run.push((off - rng.between(1, 6), Event { child: who, action: :pick_up }))
+    run.push((off, Event { child: who, action: :drop_off }))
+  }
+
+  (morning, runs.map(run => run.sorted_by(((time, _)) => time).map(((_, event)) => event)))
+}
+
 // Puts a household on the map, and times some of its drives, at about the minutes that make one
 // slow. Unlike the rest, this needs Python. Returns every drive's estimate too.
 pub fn partly_timed(seed: Int, child_count: Size) -> (Household, List<List<DriveMinutes>>) {

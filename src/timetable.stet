@@ -17,13 +17,7 @@ data Span { on: Size, off: Size, limit: Int }
 // Each trip, from an empty car to an empty car, ends as early as it can, which leaves room for
 // traffic. Within that, children are picked up as late and dropped off as early as they can be.
 pub fn times(morning: Morning, adult: Adult, order: [Event]) -> List<Int>? {
-  var slots = try slots_for(morning, adult, order)
-  if order.last() is some(event) {
-    way_home = morning.gap(event.place(morning.house), morning.house.home)
-    edit last = slots[order.size - 1]
-    last.latest = min(last.latest, adult.back_by - way_home)
-  }
-
+  var slots = try slots_with_way_home(morning, adult, order)
   spans = try spans_for(morning, order, slots)
   earliest = try earliest_times(slots, spans)
 
@@ -49,6 +43,47 @@ pub fn can_begin(morning: Morning, adult: Adult, start: [Event], rest: [Event]) 
   earliest = earliest_times(slots, spans) else return false
   now = earliest.last() else return true
   rest.all(event => now <= morning.house.children[event.child].due_by)
+}
+
+// All the times that a run's events could have. Each event can be at any time from its earliest to
+// its latest, though choosing one may narrow the others.
+pub type Leeway { slots: List<Slot>, spans: List<Span> }
+
+// Returns none if no times keep the rules.
+pub fn Leeway.of(morning: Morning, adult: Adult, order: [Event]) -> Leeway? {
+  slots = try slots_with_way_home(morning, adult, order)
+  spans = try spans_for(morning, order, slots)
+  narrowed(slots, spans)
+}
+
+pub fn Leeway.earliest(self, event: Size) -> Int { @slots[event].earliest }
+
+pub fn Leeway.latest(self, event: Size) -> Int { @slots[event].latest }
+
+pub fn Leeway.with_time(self, event: Size, time: Int) -> Leeway {
+  require @earliest(event) <= time <= @latest(event)
+
+  var slots = @slots
+  slots[event] = Slot { ..slots[event], earliest: time, latest: time }
+  narrowed(slots, @spans) else panic("any time within an event's leeway fits")
+}
+
+fn narrowed(take slots: List<Slot>, take spans: List<Span>) -> Leeway? {
+  earliest = try earliest_times(slots, spans)
+  latest = latest_times(slots, spans)
+  for at, edit slot in slots { (slot.earliest, slot.latest) = (earliest[at], latest[at]) }
+  Leeway { slots, spans }
+}
+
+fn slots_with_way_home(morning: Morning, adult: Adult, order: [Event]) -> List<Slot>? {
+  var slots = try slots_for(morning, adult, order)
+  if order.last() is some(event) {
+    way_home = morning.gap(event.place(morning.house), morning.house.home)
+    edit last = slots[order.size - 1]
+    last.latest = min(last.latest, adult.back_by - way_home)
+  }
+
+  slots
 }
 
 // Returns none if someone would be late even with no limits on rides.
