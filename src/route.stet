@@ -51,6 +51,8 @@ pub fn Route.of(morning: Morning, crew: Crew, order: [Event]) -> Route? {
   }
 }
 
+pub fn Route.takes(self, child: Size) -> Bool { @order.any(event => event.child == child) }
+
 pub fn Route.leeway(self, morning: Morning) -> Leeway {
   Leeway.of(morning, morning.house.adults[@crew.adult], @order) else panic("a route can be timed")
 }
