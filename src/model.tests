@@ -293,3 +293,50 @@ pub fn best_possible(morning: Morning) -> (Int, Int) {
 
   best
 }
+
+// A run that one adult could make, with a bit of `taken` for each of its children.
+data Option { taken: Int, driving: Int, timings: List<Timed> }
+
+fn options_for(morning: Morning, adult: Size, car: Size) -> List<Option> {
+  house = morning.house
+  var orders: List<List<Event>> = [[]]
+  for who, child in house.children {
+    if not child.drivers.has(adult) or not house.adults[adult].cars.has(car) { continue }
+    orders.append(orders.flat_map(order => samples.ways_to_add(order, who)))
+  }
+
+  orders.retain(order => {
+    riders = order.map(event => event.child)
+    riders.all(who => party_of(morning, who).all(sibling => riders.has(sibling)))
+      and siblings_stay_together(morning, order)
+      and can_be_timed(morning, adult, order)
+      and can_be_seated(morning, car, order)
+  })
+
+  orders.map(order => Option {
+    taken: order.sum(event => 1 << event.child) / 2,
+    driving: driving(morning, order),
+    timings: every_timing(morning, adult, order),
+  })
+}
+
+// Like `best_possible`, but within the limits on time alone. It tries every time for every stop.
+pub fn best_within_limits(morning: Morning) -> (Int, Int) {
+  count = morning.house.children.size
+  var best = (count, 0)
+  for car in 0..2 {
+    (firsts, seconds) = (options_for(morning, 0, car), options_for(morning, 1, 1 - car))
+    for first in firsts {
+      for second in seconds {
+        left_out = count - Int(u64(first.taken | second.taken).count_ones())
+        score = (left_out, first.driving + second.driving)
+        if (first.taken & second.taken) != 0 or score >= best { continue }
+        if first.timings.any(a => second.timings.any(b => keeps_limits(morning, [a, b]))) {
+          best = score
+        }
+      }
+    }
+  }
+
+  best
+}

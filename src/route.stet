@@ -65,8 +65,15 @@ pub fn Route.without(self, morning: Morning, children: [Size]) -> Route? {
 }
 
 // Returns the cheapest route that it finds with all of these children added. It passes over a
-// position whenever `overlook` returns true, which lets a search try second bests.
-pub fn Route.with_party(self, morning: Morning, party: [Size], overlook: fn() -> Bool) -> Route? {
+// position whenever `overlook` returns true, which lets a search try second bests. `allows` is for
+// rules that depend on more than this route.
+pub fn Route.with_party(
+  self,
+  morning: Morning,
+  party: [Size],
+  overlook: fn() -> Bool,
+  allows: fn(Route) -> Bool = any_route,
+) -> Route? {
   if not party.all(child => can_take(morning, @crew, child)) { return none }
 
   var best: List<Route> = [self]
@@ -74,7 +81,7 @@ pub fn Route.with_party(self, morning: Morning, party: [Size], overlook: fn() ->
     wanted = if at == party.size - 1 { 1 } else { routes_kept }
     var next = List<Route>()
     for route in best {
-      next.append(route.with_child(morning, child, wanted, overlook))
+      next.append(route.with_child(morning, child, wanted, overlook, allows))
     }
 
     next.sort_by(route => route.cost)
@@ -85,12 +92,19 @@ pub fn Route.with_party(self, morning: Morning, party: [Size], overlook: fn() ->
   best.pop()
 }
 
+pub fn any_route(_route: Route) -> Bool { true }
+
 // Like `with_party`, but slower and harder to defeat. Adding siblings one at a time can miss their
 // place, since one's school may be the only quick way to or from another's. So if that finds none,
 // this tries every way to add them all, for up to `most_steps` steps.
-pub fn Route.with_party_anywhere(self, morning: Morning, party: [Size]) -> Route? {
+pub fn Route.with_party_anywhere(
+  self,
+  morning: Morning,
+  party: [Size],
+  allows: fn(Route) -> Bool = any_route,
+) -> Route? {
   if not party.all(child => can_take(morning, @crew, child)) { return none }
-  if @with_party(morning, party, () => false) is some(found) { return found }
+  if @with_party(morning, party, () => false, allows) is some(found) { return found }
   if party.size == 1 { return none }
 
   children = morning.house.children
@@ -100,7 +114,7 @@ pub fn Route.with_party_anywhere(self, morning: Morning, party: [Size]) -> Route
     .map(child => Event { child, action: :drop_off })
 
   var weave = Weave { crew: @crew }
-  weave.go_on(morning, @order, pickups + drop_offs)
+  weave.go_on(morning, @order, pickups + drop_offs, allows)
   weave.cheapest
 }
 
@@ -114,14 +128,20 @@ type Weave {
 }
 
 // Tries each way to go on from `order` with these events, keeping the run's in their order.
-fn Weave.go_on(edit self, morning: Morning, run: [Event], party: [Event]) {
+fn Weave.go_on(
+  edit self,
+  morning: Morning,
+  run: [Event],
+  party: [Event],
+  allows: fn(Route) -> Bool,
+) {
   if @steps_left == 0 { return }
   @steps_left -= 1
 
   if run.is_empty() and party.is_empty() {
     route = Route.of(morning, @crew, @order) else return
     if @cheapest is some(best) and best.cost <= route.cost { return }
-    @cheapest = route
+    if allows(route) { @cheapest = route }
     return
   }
 
@@ -129,12 +149,12 @@ fn Weave.go_on(edit self, morning: Morning, run: [Event], party: [Event]) {
   for at, event in party {
     if party[..at].any(earlier => stays_ahead(morning.house, earlier, event)) { continue }
     @order.push(event)
-    @go_on(morning, run, party[..at] + party[at + 1..])
+    @go_on(morning, run, party[..at] + party[at + 1..], allows)
     _ = @order.pop()
   }
 
   @order.push(run.first() else return)
-  @go_on(morning, run[1..], party)
+  @go_on(morning, run[1..], party, allows)
   _ = @order.pop()
 }
 
@@ -176,6 +196,7 @@ fn Route.with_child(
   child: Size,
   wanted: Size,
   overlook: fn() -> Bool,
+  allows: fn(Route) -> Bool,
 ) -> List<Route> {
   var found = List<Route>(), order = List<Event>(), last_added = 0
   for opening in @openings(morning, child) {
@@ -186,7 +207,9 @@ fn Route.with_child(
     order.extend(@order)
     order.insert(opening.off, Event { child, action: :drop_off })
     order.insert(opening.on, Event { child, action: :pick_up })
-    found.push(Route.of(morning, @crew, order) else continue)
+    route = Route.of(morning, @crew, order) else continue
+    if not allows(route) { continue }
+    found.push(route)
     last_added = opening.added
   }
 

@@ -4,6 +4,7 @@
 // costly to move alone. Taking both out at once lets them move.
 import random { Rng }
 import ./household { Household }
+import ./judge { Judge }
 import ./morning { Morning }
 import ./route { Cost, Crew, Route }
 
@@ -25,10 +26,12 @@ const chance_to_overlook = 0.1
 const first_allowance = 12
 
 // Returns the best routes found in this many rounds for each way of sharing out the cars. The same
-// household always gives the same routes.
-pub fn best_routes(morning: Morning, rounds: Size) -> List<Route> {
-  var rng = random.new(0)
-  drafts = lineups(morning.house).map(crews => improve(morning, crews, rounds, edit rng))
+// household always gives the same routes. With `minds_limits`, they can be timed so that no child
+// is at home with no adult for too long.
+pub fn best_routes(morning: Morning, rounds: Size, minds_limits: Bool = false) -> List<Route> {
+  var rng = random.new(0), judge = Judge(minds_limits)
+  drafts =
+    lineups(morning.house).map(crews => improve(morning, crews, rounds, edit rng, edit judge))
   best = drafts.min_by(draft => draft.score()) else return []
   best.routes
 }
@@ -68,16 +71,27 @@ fn parties_of(house: Household) -> List<Party> {
   parties.values()
 }
 
-fn improve(morning: Morning, crews: [Crew], rounds: Size, edit rng: Rng) -> Draft {
+fn improve(
+  morning: Morning,
+  crews: [Crew],
+  rounds: Size,
+  edit rng: Rng,
+  edit judge: Judge,
+) -> Draft {
   parties = parties_of(morning.house)
   var current = Draft { routes: crews.map(crew => Route.empty(crew)), waiting: parties }
   if parties.is_empty() { return Draft { routes: [], waiting: [] } }
 
-  current.replan(morning, 0.0, edit rng)
+  current.replan(morning, 0.0, children_in(current.waiting), edit rng, edit judge)
   var best = current
   for round in 0..rounds {
     var next = current.without(morning, related_parties(morning, parties, edit rng)) else continue
-    next.replan(morning, chance_to_overlook, edit rng)
+    staying = if judge.minds_limits { guess_who_stays(current.waiting, edit rng) } else { [] }
+    next.replan(morning, chance_to_overlook, staying, edit rng, edit judge)
+    if not judge.allows(morning, next.routes[0], next.routes[1..], children_in(next.waiting)) {
+      continue
+    }
+
     if next.score() < best.score() { best = next }
 
     allowance = rng.below(1 + first_allowance * (rounds - round) / rounds)
@@ -87,21 +101,37 @@ fn improve(morning: Morning, crews: [Crew], rounds: Size, edit rng: Rng) -> Draf
   }
 
   // Nobody stays out just because their place was overlooked.
-  best.replan(morning, 0.0, edit rng)
-  best.fill_up(morning)
-  while best.make_way(morning, parties) { best.fill_up(morning) }
+  best.replan(morning, 0.0, children_in(best.waiting), edit rng, edit judge)
+  best.fill_up(morning, edit judge)
+  while best.make_way(morning, parties, edit judge) { best.fill_up(morning, edit judge) }
   best
+}
+
+fn children_in(parties: [Party]) -> List<Size> { parties.flat_map(party => party) }
+
+// There are two cars at most, and so at most one other route.
+fn others(routes: [Route], at: Size) -> [Route] {
+  if at == 0 { routes[1..] } else { routes[..1] }
+}
+
+// Two children who can't be left alone may have to go together, and then neither fits while the
+// other is counted as staying at home. But a plan made in hope is no use if one stays after all. So
+// each round makes its own guess.
+fn guess_who_stays(waiting: [Party], edit rng: Rng) -> List<Size> {
+  chance = rng.float()
+  children_in(waiting.filter(_ => rng.chance(chance)))
 }
 
 // Frees any crew that has nobody to take, and adds waiting parties until none fits. One pass isn't
 // enough, since a stop that's added for one child can be a shortcut for another.
-fn Draft.fill_up(edit self, morning: Morning) {
+fn Draft.fill_up(edit self, morning: Morning, edit judge: Judge) {
   @routes.retain(route => not route.order.is_empty())
   @waiting.sort_by(party => -party.size)
 
   var at = 0
   while at < @waiting.size {
-    if find_room(morning, edit @routes, @waiting[at]) {
+    staying = children_in(@waiting[..at]) + children_in(@waiting[at + 1..])
+    if find_room(morning, edit @routes, @waiting[at], staying, edit judge) {
       _ = @waiting.remove(at)
       at = 0
     } else {
@@ -112,13 +142,18 @@ fn Draft.fill_up(edit self, morning: Morning) {
 
 // Gives a crew to a waiting party that outnumbers its riders, who then wait instead. The rounds can
 // miss that, since they only add siblings one at a time. Returns false if there's no such party.
-fn Draft.make_way(edit self, morning: Morning, parties: [Party]) -> Bool {
+fn Draft.make_way(edit self, morning: Morning, parties: [Party], edit judge: Judge) -> Bool {
   for at in 0..@routes.size {
     riders = parties.filter(party => @routes[at].order.any(event => party.has(event.child)))
     for which in 0..@waiting.size {
       if @waiting[which].size <= riders.sum(party => party.size) { continue }
 
-      own = Route.empty(@routes[at].crew).with_party_anywhere(morning, @waiting[which])
+      staying =
+        children_in(@waiting[..which]) + children_in(@waiting[which + 1..]) + children_in(riders)
+      own = Route.empty(@routes[at].crew).with_party_anywhere(morning, @waiting[which], route => {
+        judge.allows(morning, route, others(@routes, at), staying)
+      })
+
       @routes[at] = own else continue
       _ = @waiting.remove(which)
       @waiting.extend(riders)
@@ -130,16 +165,29 @@ fn Draft.make_way(edit self, morning: Morning, parties: [Party]) -> Bool {
 }
 
 // Adds the party to one of the routes, or else gives it a crew that's spare.
-fn find_room(morning: Morning, edit routes: List<Route>, party: Party) -> Bool {
+fn find_room(
+  morning: Morning,
+  edit routes: List<Route>,
+  party: Party,
+  staying: [Size],
+  edit judge: Judge,
+) -> Bool {
   for at in 0..routes.size {
-    grown = routes[at].with_party_anywhere(morning, party) else continue
-    routes[at] = grown
+    grown = routes[at].with_party_anywhere(morning, party, route => {
+      judge.allows(morning, route, others(routes, at), staying)
+    })
+
+    routes[at] = grown else continue
     return true
   }
 
   spare =
     crews_of(morning.house).filter(crew => routes.all(route => can_both_drive(crew, route.crew)))
-  offers = spare.filter_map(crew => Route.empty(crew).with_party_anywhere(morning, party))
+  offers = spare.filter_map(crew => {
+    Route.empty(crew)
+      .with_party_anywhere(morning, party, route => judge.allows(morning, route, routes, staying))
+  })
+
   routes.push(offers.min_by(route => route.cost) else return false)
   true
 }
@@ -185,7 +233,7 @@ fn difference(morning: Morning, first: Party, second: Party) -> Int {
 }
 
 fn Draft.without(self, morning: Morning, removed: [Party]) -> Draft? {
-  children = removed.flat_map(party => party)
+  children = children_in(removed)
   var routes = List<Route>(), waiting = @waiting
   for route in @routes { routes.push(try route.without(morning, children)) }
   for party in removed { waiting.push_unique(party) }
@@ -193,21 +241,37 @@ fn Draft.without(self, morning: Morning, removed: [Party]) -> Draft? {
 }
 
 // Takes the waiting parties in a random order, and puts each where it adds least, if it fits.
-fn Draft.replan(edit self, morning: Morning, overlooking: F64, edit rng: Rng) {
+// Until a child's turn comes, their limit on time alone only counts if they're `staying`.
+fn Draft.replan(
+  edit self,
+  morning: Morning,
+  overlooking: F64,
+  take staying: List<Size>,
+  edit rng: Rng,
+  edit judge: Judge,
+) {
   var parties = replace(edit @waiting, [])
   rng.shuffle(edit parties)
   for edit party in parties {
     rng.shuffle(edit party)
+    staying.retain(child => not party.has(child))
     var offers = List<(Size, Route)>()
     for at, route in @routes {
-      grown = route.with_party(morning, party, () => rng.chance(overlooking)) else continue
-      offers.push((at, grown))
+      grown = route.with_party(
+        morning,
+        party,
+        () => rng.chance(overlooking),
+        offer => judge.allows(morning, offer, others(@routes, at), staying),
+      )
+
+      offers.push((at, grown else continue))
     }
 
     if offers.min_by(((at, grown)) => added_cost(@routes[at], grown)) is some((at, grown)) {
       @routes[at] = grown
     } else {
       @waiting.push(party.sorted())
+      staying.extend(party)
     }
   }
 }

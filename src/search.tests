@@ -1,10 +1,11 @@
+import ./events { Event }
 import ./household { Adult, Child }
 import ./model
 import ./samples { along_a_road, at, child }
 
 // The children left out, and the minutes driven.
 fn outcome(morning: Morning, rounds: Size) -> (Int, Int) {
-  routes = best_routes(morning, rounds)
+  routes = best_routes(morning, rounds, morning.house.has_home_alone_limit())
   taken = routes.sum(route => route.order.size / 2)
   (morning.house.children.size - taken, routes.sum(route => route.cost.driving))
 }
@@ -143,4 +144,62 @@ test "a plan never takes fewer children than a group that could go by itself" (
 
   (left_out, _) = outcome(morning, each(0, 10))
   expect morning.house.children.size - left_out >= siblings
+}
+
+test "children who can't be left alone go together, though neither could go first" {
+  var morning = along_a_road(List.filled(3, Child { ..child("", 1), home_alone_limit: 0 }))
+  morning.house.adults.truncate(1)
+  morning.house.cars[0] = samples.car("the van", ["belt", "belt", "belt"])
+  expect outcome(morning, 50) == (0, 20)
+
+  // With a seat too few, someone would always be left.
+  morning.house.cars[0].seats.truncate(2)
+  expect outcome(morning, 50) == (3, 0)
+}
+
+test "within limits on time alone, it does as well as trying every plan at every time" {
+  set_time_limit(120s)
+  var held_back = 0
+  for seed in 0..200 {
+    morning = samples.brief(seed, 2 + seed % 3)
+    best = model.best_within_limits(morning)
+    expect (seed, outcome(morning, 200)) == (seed, best)
+    if best != model.best_possible(morning) { held_back += 1 }
+  }
+
+  expect held_back > 10
+}
+
+// Says whether one child or two could be put among a crew's events, with every run timed afresh.
+fn fits_within_limits(morning: Morning, routes: [Route], crew: Crew, party: Party) -> Bool {
+  other = routes.first_where(route => route.crew != crew)
+  if routes.any(route => route.crew != crew and not can_both_drive(route.crew, crew)) {
+    return false
+  }
+
+  var orders: List<List<Event>> = [routes.first_where(route => route.crew == crew)?.order else []]
+  for who in party {
+    if not morning.house.children[who].drivers.has(crew.adult) { return false }
+    orders = orders.flat_map(order => samples.ways_to_add(order, who))
+  }
+
+  beside = (1 - crew.adult, other?.order else [])
+  orders.any(order => {
+    model.could_join(morning, crew.adult, crew.car, order, [])
+      and model.can_keep_limits(morning, [(crew.adult, order), beside])
+  })
+}
+
+test "however short the search, nobody is left out who would fit within every limit" {
+  set_time_limit(120s)
+  for seed in 0..600 {
+    morning = samples.brief(seed, 2 + seed % 5)
+    routes = best_routes(morning, seed % 2 * 10, true)
+    for party in parties_of(morning.house) {
+      if party.size > 2 or routes.any(route => route.takes(party[0])) { continue }
+      fitting =
+        crews_of(morning.house).filter(crew => fits_within_limits(morning, routes, crew, party))
+      expect (seed, party, fitting) == (seed, party, [])
+    }
+  }
 }

@@ -1,0 +1,36 @@
+// Tells the search which routes can keep the limits on time at home with no adult.
+import ./minding { Errands }
+import ./morning { Morning }
+import ./route { Route }
+
+// Many orders of stops have the adults out at the same times, so the answers are remembered.
+pub type Judge { pub readonly minds_limits: Bool, answers: Map<Question, Bool> = Map() }
+
+data Question { drivers: List<Errands>, staying_limit: Int }
+
+// They're forgotten at this many, which keeps a long search's memory small.
+const most_answers = 100_000
+
+pub fn Judge.new(minds_limits: Bool) -> Judge { Judge { minds_limits } }
+
+// Says whether the route can be timed beside the others. A child who's neither on a route nor
+// `staying` is taken to have no limit, since their ride may be planned later.
+pub fn Judge.allows(
+  edit self,
+  morning: Morning,
+  route: Route,
+  others: [Route],
+  staying: [Size],
+) -> Bool {
+  if not @minds_limits { return true }
+
+  var drivers = others.map(other => Errands.of(morning, other, other.leeway(morning)))
+  drivers.push(Errands.of(morning, route, route.leeway(morning)))
+  question = Question { drivers, staying_limit: minding.limit_of_staying(morning.house, staying) }
+  if @answers.get(question) is some(known) { return known }
+
+  if @answers.size == most_answers { @answers.clear() }
+  answer = minding.can_keep_limits(morning.house, question.drivers, question.staying_limit)
+  @answers[question] = answer
+  answer
+}
