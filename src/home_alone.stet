@@ -8,6 +8,12 @@ import ./plan { Ride, Run }
 
 pub data Stretch { from: Int, until: Int }
 
+pub spec fn is_within_limit(house: Household, runs: [Run], who: Int, ride: Ride?) -> Bool {
+  child = house.children.get(who) else return false
+  limit = child.home_alone_limit else return true
+  time_alone(house, runs, who, ride) <= limit
+}
+
 // The minutes in all that the child is at home with no adult.
 pub spec fn time_alone(house: Household, runs: [Run], who: Int, ride: Ride?) -> Int {
   range_list(0, minutes_per_day).count(minute => is_alone(house, runs, who, ride, minute))
@@ -44,6 +50,13 @@ pub spec fn is_in(house: Household, runs: [Run], who: Int, minute: Int) -> Bool 
       }
     }
   }
+}
+
+pub fn check_limit(house: Household, runs: [Run], who: Size, ride: Ride?) -> Bool {
+  claim result == is_within_limit(house, runs, who, ride)
+
+  limit = house.children[who].home_alone_limit else return true
+  total(house, runs, who, ride) <= limit
 }
 
 pub fn total(house: Household, runs: [Run], who: Size, ride: Ride?) -> Int {
