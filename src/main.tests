@@ -8,6 +8,7 @@ import ./samples
 const family: Str = embed "../examples/family.json"
 const family_plan: Str = embed "../examples/family.out"
 const slow_examples = embed "../examples/slow_drives/"
+const home_alone_examples = embed "../examples/home_alone/"
 
 // Runs the command where family.json holds this text.
 fn run_on(household: Str, arguments: Str, check: fn(CommandResult)) {
@@ -52,6 +53,29 @@ test "drives are listed only if a timed one is slow, and after missing rides" wi
       exit_code: if name == "not_arranged" { 1 } else { 0 },
       stdout: slow_example("{name}.out"),
     }
+  })
+}
+
+fn home_alone_example(file: Str) -> Text {
+  (_, contents) =
+    home_alone_examples.first_where(((name, _)) => name == file) else panic("no such file")
+  contents.utf8_lossy()
+}
+
+test "no child is left at home with no adult for longer than their limit" with scenarios {
+  name = each("no_limit", "waits", "waits_less", "earlier_trip", "gran", "one_adult")
+  run_on(home_alone_example("{name}.json"), "family.json", ran => {
+    expect ran == CommandResult {
+      exit_code: if name == "gran" { 1 } else { 0 },
+      stdout: home_alone_example("{name}.out"),
+    }
+  })
+}
+
+test "a bad limit on time alone is refused" with scenarios {
+  bad = home_alone_example("waits_less.json").replace(`alone_minutes": 5`, `alone_minutes": -1`)
+  run_on(bad, "family.json", ran => {
+    expect ran.exit_code == 2 and ran.stdout == "" and ran.stderr.contains("home_alone_minutes")
   })
 }
 

@@ -77,14 +77,16 @@ pub fn drives_to_time(morning: Morning, estimates: [List<DriveMinutes>], page: S
     + "  These drives are only estimated, so they may take longer too:\n{listed}\n"
 }
 
-// Works out the section "At home with no adult" from the printed runs. It's empty if there should
-// be none.
+// Holds the printed runs to the limits, and works out the section "At home with no adult" from
+// them. It's empty if there should be none.
 pub fn times_alone(morning: Morning, page: Str) -> Text {
   house = morning.house
   var section = ""
   for child in house.children {
     limit = child.home_alone_limit else continue
     alone = minutes_alone(morning, page, child)
+    expect alone.size <= limit
+
     starts = alone.filter(minute => not alone.has(minute - 1))
     ends = alone.filter(minute => not alone.has(minute + 1))
     stretches =

@@ -3,6 +3,7 @@
 //
 // Each rule is written twice on purpose: as a spec that the claims use, and as the check that runs.
 import ./clock { Minute }
+import ./home_alone
 import ./morning { Morning }
 
 pub data Stop { place: Size, time: Minute }
@@ -32,6 +33,9 @@ spec fn keeps_the_rules(morning: Morning, runs: [Run], rides: [Ride?]) -> Bool {
     }
     and every child in 0..rides.size {
       if rides[child] is some(ride) { is_safe(morning, runs, child, ride) }
+    }
+    and every child in 0..rides.size {
+      home_alone.is_within_limit(morning.house, runs, child, rides[child])
     }
     and every a in 0..rides.size {
       every b in 0..rides.size {
@@ -135,6 +139,10 @@ pub fn Plan.checked(morning: Morning, proposal: Proposal) -> Plan? {
 
   for who, entry in rides {
     if entry is some(ride) and not check_ride(morning, runs, who, ride) { return none }
+  }
+
+  for who, ride in rides {
+    if not home_alone.check_limit(morning.house, runs, who, ride) { return none }
   }
 
   for a in 0..rides.size {

@@ -54,6 +54,24 @@ test "a child's own rules are each enforced" {
   expect not passes((_, p) => p.rides.truncate(1))
 }
 
+test "a child with no ride isn't left alone for longer than their limit" {
+  limit = each(45, 46)
+  expect (limit == 46) == passes((m, p) => {
+    m.house.adults.truncate(1)
+    m.house.children.push(Child { ..child("Ivy", 1), party: 2, home_alone_limit: limit })
+    p.rides.push(none)
+  })
+}
+
+test "nor is one who waits for a second trip" {
+  limit = each(23, 24)
+  expect (limit == 24) == passes((m, p) => {
+    m.house.adults.truncate(1)
+    m.house.children[1] = Child { ..m.house.children[1], party: 1, home_alone_limit: limit }
+    p = Proposal { runs: [run_through([1, 0, 2, 0])], rides: [ride(0, 0, 1), ride(0, 2, 3)] }
+  })
+}
+
 test "a seat holds one child at a time" {
   expect not passes((_, p) => p.rides[1] = ride(0, 0, 2))
   expect not passes((_, p) => p.rides[1] = ride(3, 0, 2))

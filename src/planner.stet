@@ -1,6 +1,8 @@
 // Turns the search's routes into a checked Plan.
 import ./morning { Morning }
 import ./plan { Plan, Proposal }
+import ./put_off
+import ./route { Route }
 import ./search
 import ./spare_room { would_have_fitted }
 import ./stops
@@ -10,8 +12,9 @@ pub fn make_plan(morning: Morning, rounds: Size) -> Plan {
   claim every who, ride in result.rides { ride is not none or not would_have_fitted(result, who) }
 
   var proposal = Proposal { runs: [], rides: List.filled(morning.house.children.size, none) }
-  for route in search.best_routes(morning, rounds) {
-    stops.add_run(edit proposal, morning, route.crew, route.order, route.times, route.seats)
+  (routes, times) = within_limits(morning, rounds, search.best_routes(morning, rounds))
+  for at, route in routes {
+    stops.add_run(edit proposal, morning, route.crew, route.order, times[at], route.seats)
   }
 
   plan = Plan.checked(morning, proposal) else panic("the search proposed a plan that breaks a rule")
@@ -22,4 +25,14 @@ pub fn make_plan(morning: Morning, rounds: Size) -> Plan {
   }
 
   plan
+}
+
+// Takes the routes that were found with the limits on time alone ignored. Returns routes and their
+// times, and only searches again if no waiting would make those keep the limits.
+fn within_limits(morning: Morning, rounds: Size, found: [Route]) -> (List<Route>, List<List<Int>>) {
+  if not morning.house.has_home_alone_limit() { return (found, found.map(route => route.times)) }
+  if put_off.times(morning, found) is some(times) { return (found, times) }
+
+  routes = search.best_routes(morning, rounds, minds_limits: true)
+  (routes, put_off.times(morning, routes) else panic("the search's routes can keep the limits"))
 }

@@ -26,3 +26,13 @@ test "so it does for a household of any kind, however short the search" (seed: I
   morning = samples.of_any_kind(seed, Int(size % 15))
   expect make_plan(morning, each(0, 10)).rides.size == morning.house.children.size
 }
+
+test "so it does with limits on time alone" (seed: Int, size: u8) {
+  set_time_limit(120s)
+  count = Int(size % 10)
+  morning = each(
+    samples.with_limits(samples.of_any_kind(seed, count), seed, 40),
+    samples.brief(seed, count),
+  )
+  expect make_plan(morning, each(0, 10)).rides.size == count
+}
