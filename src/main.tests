@@ -63,10 +63,11 @@ fn home_alone_example(file: Str) -> Text {
 }
 
 test "no child is left at home with no adult for longer than their limit" with scenarios {
-  name = each("no_limit", "waits", "waits_less", "earlier_trip", "gran", "one_adult")
+  name =
+    each("no_limit", "waits", "waits_less", "earlier_trip", "not_arranged", "gran", "one_adult")
   run_on(home_alone_example("{name}.json"), "family.json", ran => {
     expect ran == CommandResult {
-      exit_code: if name == "gran" { 1 } else { 0 },
+      exit_code: if name is "not_arranged" | "gran" { 1 } else { 0 },
       stdout: home_alone_example("{name}.out"),
     }
   })

@@ -14,12 +14,17 @@ pub data Run { adult: Size, car: Size, stops: List<Stop> }
 pub data Ride { run: Size, seat: Size, on: Size, off: Size }
 
 // `rides` has an entry for each child, which is none if the ride wasn't arranged.
-pub data Proposal { runs: List<Run>, rides: List<Ride?> }
+pub data Proposal {
+  runs: List<Run>,
+  rides: List<Ride?>,
+  taken_ignoring_limits: Size = 0,  // The children in the plan that ignores limits on time alone.
+}
 
 pub type Plan {
   pub readonly morning: Morning,
   pub readonly runs: List<Run>,
   pub readonly rides: List<Ride?>,
+  pub readonly taken_ignoring_limits: Size,
 }
   claim keeps_the_rules(@morning, @runs, @rides)
 
@@ -155,7 +160,7 @@ pub fn Plan.checked(morning: Morning, proposal: Proposal) -> Plan? {
     }
   }
 
-  Plan { morning, runs, rides }
+  Plan { morning, runs, rides, taken_ignoring_limits: proposal.taken_ignoring_limits }
 }
 
 fn check_run(morning: Morning, run: Run) -> Bool {

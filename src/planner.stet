@@ -11,8 +11,14 @@ pub fn make_plan(morning: Morning, rounds: Size) -> Plan {
   claim identical(result.morning, morning)
   claim every who, ride in result.rides { ride is not none or not would_have_fitted(result, who) }
 
-  var proposal = Proposal { runs: [], rides: List.filled(morning.house.children.size, none) }
-  (routes, times) = within_limits(morning, rounds, search.best_routes(morning, rounds))
+  ignoring_limits = search.best_routes(morning, rounds)
+  var proposal = Proposal {
+    runs: [],
+    rides: List.filled(morning.house.children.size, none),
+    taken_ignoring_limits: ignoring_limits.sum(route => route.order.size / 2),
+  }
+
+  (routes, times) = within_limits(morning, rounds, ignoring_limits)
   for at, route in routes {
     stops.add_run(edit proposal, morning, route.crew, route.order, times[at], route.seats)
   }

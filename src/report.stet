@@ -196,6 +196,12 @@ fn unarranged(plan: Plan) -> Text {
     text.add(", due by {clock.show(child.due_by)}.\n    {explain(plan.morning, who)}.\n")
   }
 
+  taken = plan.rides.count(ride => ride is not none)
+  if plan.taken_ignoring_limits > taken {
+    more = plan.taken_ignoring_limits.with_noun("child", "children")
+    text.add("  With another adult at home, {more} could go instead of {taken}.\n")
+  }
+
   text
 }
 
@@ -215,6 +221,9 @@ fn explain(morning: Morning, who: Size) -> Text {
     :sibling(other) => "{child.name} travels with {children[other].name}, who can't be taken"
     :no_shared_driver => "{party} travel together, and no one driver is approved for each of them"
     :not_together => "{party} could go separately, but no run was found that takes them together"
-    :crowded_out => "{party} could go if others stayed behind, but no plan was found for everyone"
+    :crowded_out => {
+      minded = if morning.house.has_home_alone_limit() { " with an adult" } else { "" }
+      "{party} could go if others stayed behind{minded}, but no plan was found for everyone"
+    }
   }
 }

@@ -74,6 +74,36 @@ test "rides that weren't arranged come first, with their reasons" {
     """
 }
 
+test "the family is told when another adult at home would let more children go" {
+  ivy = Child { ..child("Ivy", 1), drivers: [], home_alone_limit: 23 }
+  var morning = along_a_road([Child { ..child("Mia", 1), drivers: [0] }, ivy])
+  morning.house.adults.truncate(1)
+  expect unarranged(planner.make_plan(morning, 20)) == """
+    NOT ARRANGED
+      Mia has no ride from Home to School 1, due by 09:00.
+        Mia could go if others stayed behind with an adult, but no plan was found for everyone.
+      Ivy has no ride from Home to School 1, due by 09:00.
+        No approved driver has a car to drive.
+      With another adult at home, 1 child could go instead of 0.
+
+    """
+}
+
+test "that line compares with the plan for the same household with no limits" (
+  seed: Int,
+  size: u8,
+) {
+  set_time_limit(120s)
+  unlimited = samples.of_any_kind(seed, Int(size % 8))
+  plan = planner.make_plan(samples.with_limits(unlimited, seed, 20), 5)
+  more = planner.make_plan(unlimited, 5).rides.count(ride => ride is not none)
+  taken = plan.rides.count(ride => ride is not none)
+  expect describe(plan).count("With another adult") == Int(more > taken)
+  if more > max(taken, 1) {
+    expect describe(plan).contains(" home, {more} children could go instead of {taken}.\n\n")
+  }
+}
+
 fn reason_for_mia(children: [Child], are_siblings: Bool = false) -> Text {
   var morning = along_a_road(children)
   if are_siblings { morning.house.children[1].party = 0 }
