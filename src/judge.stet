@@ -4,14 +4,21 @@ import ./morning { Morning }
 import ./route { Route }
 
 // Many orders of stops have the adults out at the same times, so the answers are remembered.
-pub type Judge { pub readonly minds_limits: Bool, answers: Map<Question, Bool> = Map() }
+pub type Judge {
+  pub readonly minds_limits: Bool,
+  in_a_hurry: Bool,
+  answers: Map<Question, Bool> = Map(),
+}
 
 data Question { drivers: List<Errands>, staying_limit: Int }
 
 // They're forgotten at this many, which keeps a long search's memory small.
 const most_answers = 100_000
 
-pub fn Judge.new(minds_limits: Bool) -> Judge { Judge { minds_limits } }
+// One that's in a hurry may turn down a route that's hard to time.
+pub fn Judge.new(minds_limits: Bool, in_a_hurry: Bool) -> Judge {
+  Judge { minds_limits, in_a_hurry }
+}
 
 // Says whether the route can be timed beside the others. A child who's neither on a route nor
 // `staying` is taken to have no limit, since their ride may be planned later.
@@ -30,7 +37,8 @@ pub fn Judge.allows(
   if @answers.get(question) is some(known) { return known }
 
   if @answers.size == most_answers { @answers.clear() }
-  answer = minding.can_keep_limits(morning.house, question.drivers, question.staying_limit)
+  answer =
+    minding.can_keep_limits(morning.house, question.drivers, question.staying_limit, @in_a_hurry)
   @answers[question] = answer
   answer
 }

@@ -12,6 +12,8 @@ import ./timetable { Leeway }
 // No morning is long enough to break this one.
 const no_limit = minutes_per_day
 
+const most_ways_in_a_hurry = 32
+
 // One adult going out or coming in. It's at least `gap` after the one before. `limit` is the least
 // among the children who leave home with it, or who come home with it.
 data Crossing { earliest: Int, latest: Int, gap: Int, limit: Int, ties: List<Tie> = [] }
@@ -134,20 +136,59 @@ data Way {
 data Deadline { driver: Size, crossing: Size, time: Int }
 
 // Says whether there are times for these errands that keep their children's limits, and the limit
-// of those who stay at home.
-pub fn can_keep_limits(house: Household, drivers: [Errands], staying_limit: Int) -> Bool {
+// of those who stay at home. In a hurry it may miss some, but it's never wrong to say that there
+// are.
+pub fn can_keep_limits(
+  house: Household,
+  drivers: [Errands],
+  staying_limit: Int,
+  in_a_hurry: Bool = false,
+) -> Bool {
   require drivers.size <= 2
 
+  if drivers.any(errands => errands.is_out_too_long(house, staying_limit)) { return false }
+
+  // If there are times, following a few ways usually finds them, and is far quicker.
+  var most_ways = 4
+  while most_ways <= most_ways_in_a_hurry or not in_a_hurry {
+    if sweep(house, drivers, staying_limit, most_ways) is some(answer) { return answer }
+    most_ways *= 8
+  }
+
+  false
+}
+
+// A quick test, which counts only the minutes out that can't fall in another adult's hours.
+fn Errands.is_out_too_long(self, house: Household, staying_limit: Int) -> Bool {
+  var alone = 0, spare = staying_limit
+  for at in 0..@crossings.size by 2 {
+    (going, coming) = (@crossings[at], @crossings[at + 1])
+    var unminded = coming.gap
+    for who, adult in house.adults {
+      overlap = min(adult.back_by, coming.latest) - max(adult.free_from, going.earliest)
+      if who != @adult and overlap > 0 { unminded = max(unminded - overlap, 0) }
+    }
+
+    if alone > going.limit or unminded > spare { return true }
+    alone += unminded
+    spare = min(spare - unminded, coming.limit)
+  }
+
+  false
+}
+
+// Returns none if it found no times, but had to give up some ways to keep within `most_ways`.
+fn sweep(house: Household, drivers: [Errands], staying_limit: Int, most_ways: Int) -> Bool? {
   // For each driver's next crossing, the least limit among the children who haven't left yet.
   limits = drivers.map(errands => limits_ahead(errands, staying_limit))
   start = drivers.filter_map(errands => errands.crossings.first()?.earliest).min() else return true
-  var ways: List<Way> = [Way {}]
+  var ways: List<Way> = [Way {}], has_given_up = false
   for driver, errands in drivers {
     ways[0].from[driver] = errands.crossings.first()?.earliest else 0
   }
 
   for now in start..minutes_per_day {
-    for driver, errands in drivers { cross_or_wait(edit ways, driver, errands, now) }
+    for driver in 0..drivers.size { cross_or_wait(edit ways, drivers, driver, now) }
 
     has_minder = any who, adult in house.adults {
       adult.free_from <= now < adult.back_by and not drivers.any(errands => errands.adult == who)
@@ -179,9 +220,30 @@ pub fn can_keep_limits(house: Household, drivers: [Errands], staying_limit: Int)
 
     ways.retain(way => not way.is_dropped)
     if ways.is_empty() { break }
+    if ways.size > most_ways {
+      ways.sort_by(way => way.burden(drivers, now))
+      ways.truncate(most_ways)
+      has_given_up = true
+    }
   }
 
-  false
+  if has_given_up { none } else { false }
+}
+
+// A guess at how badly a way is going. A minute alone counts for more than a minute still to be
+// out.
+fn Way.burden(self, drivers: [Errands], now: Int) -> Int {
+  var total = 2 * @alone
+  for driver, errands in drivers {
+    next = @next[driver]
+    if is_out_before(next) {
+      total += max(@from[driver] - now, 0) - errands.crossings[next].gap
+    }
+
+    total += errands.crossings[next..].sum(crossing => crossing.gap)
+  }
+
+  total
 }
 
 fn limits_ahead(errands: Errands, staying_limit: Int) -> List<Int> {
@@ -198,7 +260,8 @@ fn limits_ahead(errands: Errands, staying_limit: Int) -> List<Int> {
 }
 
 // Adds the ways in which the driver crosses now, and drops those in which they had to.
-fn cross_or_wait(edit ways: List<Way>, driver: Size, errands: Errands, now: Int) {
+fn cross_or_wait(edit ways: List<Way>, drivers: [Errands], driver: Size, now: Int) {
+  errands = drivers[driver]
   var at = 0
   while at < ways.size {
     at += 1
@@ -211,9 +274,9 @@ fn cross_or_wait(edit ways: List<Way>, driver: Size, errands: Errands, now: Int)
       or way.deadlines.has(Deadline { driver, crossing: next, time: now })
 
     crossed = way.after_crossing(driver, errands, now)
-    if ways.any(other => other.beats(crossed, now)) { continue }
+    if ways.any(other => other.beats(crossed, drivers, now)) { continue }
     for edit other in ways {
-      if crossed.beats(other, now) { other.is_dropped = true }
+      if crossed.beats(other, drivers, now) { other.is_dropped = true }
     }
 
     ways.push(crossed)
@@ -245,15 +308,26 @@ fn Way.after_crossing(self, driver: Size, errands: Errands, now: Int) -> Way {
   way
 }
 
-// Says whether this way could do all that the other could from now on, at no more cost.
-fn Way.beats(self, other: Way, now: Int) -> Bool {
-  @next == other.next
-    and @alone <= other.alone
-    and @spare >= other.spare
-    and every driver in 0..2 { @from[driver] <= max(other.from[driver], now) }
-    and @deadlines.all(own => {
-      other.deadlines.any(theirs => {
-        (theirs.driver, theirs.crossing) == (own.driver, own.crossing) and theirs.time <= own.time
-      })
-    })
+// Says whether this way could do all that the other could from now on, at no more cost. A driver
+// who's further on, and is in, can wait at home for the other way to catch up.
+fn Way.beats(self, other: Way, drivers: [Errands], now: Int) -> Bool {
+  if @alone > other.alone { return false }
+
+  var their_spare = other.spare
+  for driver, errands in drivers {
+    (own, theirs) = (@next[driver], other.next[driver])
+    if own == theirs {
+      if @from[driver] > max(other.from[driver], now) { return false }
+    } else if own < theirs or is_out_before(own) {
+      return false
+    }
+
+    for at in theirs..own {
+      if is_out_before(at) { their_spare = min(their_spare, errands.crossings[at].limit) }
+    }
+  }
+
+  @spare >= their_spare and @deadlines.all(own => other.deadlines.any(theirs => {
+    (theirs.driver, theirs.crossing) == (own.driver, own.crossing) and theirs.time <= own.time
+  }))
 }

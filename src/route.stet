@@ -189,7 +189,7 @@ pub fn can_take(morning: Morning, crew: Crew, who: Size) -> Bool {
     and morning.house.cars[crew.car].seats.any(seat => seat.fits.has(child.seat_kind))
 }
 
-// Returns the `wanted` routes that drive least, if there are so many, and any that tie with them.
+// Returns the `wanted` routes that cost least, if there are so many, and maybe some others.
 fn Route.with_child(
   self,
   morning: Morning,
@@ -208,7 +208,7 @@ fn Route.with_child(
     order.insert(opening.off, Event { child, action: :drop_off })
     order.insert(opening.on, Event { child, action: :pick_up })
     route = Route.of(morning, @crew, order) else continue
-    if not allows(route) { continue }
+    if found.count(other => other.cost <= route.cost) >= wanted or not allows(route) { continue }
     found.push(route)
     last_added = opening.added
   }

@@ -29,7 +29,7 @@ const first_allowance = 12
 // household always gives the same routes. With `minds_limits`, they can be timed so that no child
 // is at home with no adult for too long.
 pub fn best_routes(morning: Morning, rounds: Size, minds_limits: Bool = false) -> List<Route> {
-  var rng = random.new(0), judge = Judge(minds_limits)
+  var rng = random.new(0), judge = Judge(minds_limits, in_a_hurry: true)
   drafts =
     lineups(morning.house).map(crews => improve(morning, crews, rounds, edit rng, edit judge))
   best = drafts.min_by(draft => draft.score()) else return []
@@ -100,10 +100,11 @@ fn improve(
     if next.score() <= passing { current = next }
   }
 
-  // Nobody stays out just because their place was overlooked.
-  best.replan(morning, 0.0, children_in(best.waiting), edit rng, edit judge)
-  best.fill_up(morning, edit judge)
-  while best.make_way(morning, parties, edit judge) { best.fill_up(morning, edit judge) }
+  // Nobody stays out just because their place was overlooked, or was hard to time.
+  var careful = Judge(judge.minds_limits, in_a_hurry: false)
+  best.replan(morning, 0.0, children_in(best.waiting), edit rng, edit careful)
+  best.fill_up(morning, edit careful)
+  while best.make_way(morning, parties, edit careful) { best.fill_up(morning, edit careful) }
   best
 }
 
@@ -252,7 +253,15 @@ fn Draft.replan(
 ) {
   var parties = replace(edit @waiting, [])
   rng.shuffle(edit parties)
+
+  // Once a child who's left at home would be over their limit, there's no use in trying the rest.
+  var is_hopeless = false
   for edit party in parties {
+    if is_hopeless {
+      @waiting.push(party)
+      continue
+    }
+
     rng.shuffle(edit party)
     staying.retain(child => not party.has(child))
     var offers = List<(Size, Route)>()
@@ -272,6 +281,7 @@ fn Draft.replan(
     } else {
       @waiting.push(party.sorted())
       staying.extend(party)
+      is_hopeless = not judge.allows(morning, @routes[0], @routes[1..], staying)
     }
   }
 }
