@@ -12,7 +12,9 @@ import ./timetable { Leeway }
 // No morning is long enough to break this one.
 const no_limit = minutes_per_day
 
-const most_ways_in_a_hurry = 32
+// In a hurry, the ways that are followed, times the minutes that they're followed for, are at most
+// this. It's enough for 32 ways over five hours.
+const most_work_in_a_hurry = 10_000
 
 // One adult going out or coming in. It's at least `gap` after the one before. `limit` is the least
 // among the children who leave home with it, or who come home with it.
@@ -146,12 +148,14 @@ pub fn can_keep_limits(
 ) -> Bool {
   require drivers.size <= 2
 
+  start = drivers.filter_map(errands => errands.crossings.first()?.earliest).min() else return true
+  end = drivers.filter_map(errands => errands.crossings.last()?.latest).max() else return true
   if drivers.any(errands => errands.is_out_too_long(house, staying_limit)) { return false }
 
   // If there are times, following a few ways usually finds them, and is far quicker.
   var most_ways = 4
-  while most_ways <= most_ways_in_a_hurry or not in_a_hurry {
-    if sweep(house, drivers, staying_limit, most_ways) is some(answer) { return answer }
+  while not in_a_hurry or most_ways * (end - start) <= most_work_in_a_hurry {
+    if sweep(house, drivers, staying_limit, start, most_ways) is some(answer) { return answer }
     most_ways *= 8
   }
 
@@ -178,10 +182,15 @@ fn Errands.is_out_too_long(self, house: Household, staying_limit: Int) -> Bool {
 }
 
 // Returns none if it found no times, but had to give up some ways to keep within `most_ways`.
-fn sweep(house: Household, drivers: [Errands], staying_limit: Int, most_ways: Int) -> Bool? {
+fn sweep(
+  house: Household,
+  drivers: [Errands],
+  staying_limit: Int,
+  start: Int,
+  most_ways: Int,
+) -> Bool? {
   // For each driver's next crossing, the least limit among the children who haven't left yet.
   limits = drivers.map(errands => limits_ahead(errands, staying_limit))
-  start = drivers.filter_map(errands => errands.crossings.first()?.earliest).min() else return true
   var ways: List<Way> = [Way {}], has_given_up = false
   for driver, errands in drivers {
     ways[0].from[driver] = errands.crossings.first()?.earliest else 0
