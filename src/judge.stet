@@ -1,12 +1,12 @@
 // Tells the search which routes can keep the limits on time at home with no adult.
-import ./minding { Errands }
+import ./minding { Errands, Patience }
 import ./morning { Morning }
 import ./route { Route }
 
 // Many orders of stops have the adults out at the same times, so the answers are remembered.
 pub type Judge {
   pub readonly minds_limits: Bool,
-  in_a_hurry: Bool,
+  patience: Patience,
   answers: Map<Question, Bool> = Map(),
 }
 
@@ -15,9 +15,9 @@ data Question { drivers: List<Errands>, staying_limit: Int }
 // They're forgotten at this many, which keeps a long search's memory small.
 const most_answers = 100_000
 
-// One that's in a hurry may turn down a route that's hard to time.
-pub fn Judge.new(minds_limits: Bool, in_a_hurry: Bool) -> Judge {
-  Judge { minds_limits, in_a_hurry }
+// Once its patience has run out, it may turn down a route that's hard to time.
+pub fn Judge.new(minds_limits: Bool, patience: Patience) -> Judge {
+  Judge { minds_limits, patience }
 }
 
 // Says whether the route can be timed beside the others. A child who's neither on a route nor
@@ -38,7 +38,7 @@ pub fn Judge.allows(
 
   if @answers.size == most_answers { @answers.clear() }
   answer =
-    minding.can_keep_limits(morning.house, question.drivers, question.staying_limit, @in_a_hurry)
+    minding.can_keep_limits(morning.house, question.drivers, question.staying_limit, edit @patience)
   @answers[question] = answer
   answer
 }

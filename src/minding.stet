@@ -12,8 +12,11 @@ import ./timetable { Leeway }
 // No morning is long enough to break this one.
 const no_limit = minutes_per_day
 
-// In a hurry, the ways that are followed, times the minutes that they're followed for, are at most
-// this. It's enough for 32 ways over five hours.
+// The work that a caller will still wait for, in comparisons of one way with another.
+pub data Patience { left: Int = Int.max_value() }
+
+// Once that's gone, the ways that are followed, times the minutes that they're followed for, are at
+// most this. It's enough for 32 ways over five hours.
 const most_work_in_a_hurry = 10_000
 
 // One adult going out or coming in. It's at least `gap` after the one before. `limit` is the least
@@ -138,13 +141,13 @@ data Way {
 data Deadline { driver: Size, crossing: Size, time: Int }
 
 // Says whether there are times for these errands that keep their children's limits, and the limit
-// of those who stay at home. In a hurry it may miss some, but it's never wrong to say that there
-// are.
+// of those who stay at home. It may miss some once the patience has run out, but it's never wrong
+// to say that there are.
 pub fn can_keep_limits(
   house: Household,
   drivers: [Errands],
   staying_limit: Int,
-  in_a_hurry: Bool = false,
+  edit patience: Patience,
 ) -> Bool {
   require drivers.size <= 2
 
@@ -154,8 +157,11 @@ pub fn can_keep_limits(
 
   // If there are times, following a few ways usually finds them, and is far quicker.
   var most_ways = 4
-  while not in_a_hurry or most_ways * (end - start) <= most_work_in_a_hurry {
-    if sweep(house, drivers, staying_limit, start, most_ways) is some(answer) { return answer }
+  while patience.left > 0 or most_ways * (end - start) <= most_work_in_a_hurry {
+    if sweep(house, drivers, staying_limit, start, most_ways, edit patience) is some(answer) {
+      return answer
+    }
+
     most_ways *= 8
   }
 
@@ -188,6 +194,7 @@ fn sweep(
   staying_limit: Int,
   start: Int,
   most_ways: Int,
+  edit patience: Patience,
 ) -> Bool? {
   // For each driver's next crossing, the least limit among the children who haven't left yet.
   limits = drivers.map(errands => limits_ahead(errands, staying_limit))
@@ -198,6 +205,7 @@ fn sweep(
 
   for now in start..minutes_per_day {
     for driver in 0..drivers.size { cross_or_wait(edit ways, drivers, driver, now) }
+    patience.left -= ways.size * ways.size
 
     has_minder = any who, adult in house.adults {
       adult.free_from <= now < adult.back_by and not drivers.any(errands => errands.adult == who)

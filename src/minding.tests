@@ -15,7 +15,8 @@ fn can_keep(morning: Morning, orders: [List<Event>]) -> Bool? {
   everyone: List<Size> = List.filled_by(morning.house.children.size, who => who)
   staying =
     everyone.filter(who => not orders.any(events => events.any(event => event.child == who)))
-  can_keep_limits(morning.house, drivers, limit_of_staying(morning.house, staying))
+  var patience = Patience {}
+  can_keep_limits(morning.house, drivers, limit_of_staying(morning.house, staying), edit patience)
 }
 
 test "one adult can wait for the other, if there's time" {

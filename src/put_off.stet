@@ -1,5 +1,5 @@
 // Times a plan's routes together, putting trips off as far as the limits on time alone need.
-import ./minding { Errands }
+import ./minding { Errands, Patience }
 import ./morning { Morning }
 import ./route { Route }
 
@@ -13,9 +13,10 @@ pub fn times(morning: Morning, routes: [Route]) -> List<List<Int>>? {
   everyone: List<Size> = List.filled_by(house.children.size, who => who)
   staying = everyone.filter(who => not routes.any(route => route.takes(who)))
   staying_limit = minding.limit_of_staying(house, staying)
+  var patience = Patience {}
   var leeways = routes.map(route => route.leeway(morning))
   var drivers = List.filled_by(routes.size, at => Errands.of(morning, routes[at], leeways[at]))
-  if not minding.can_keep_limits(house, drivers, staying_limit) { return none }
+  if not minding.can_keep_limits(house, drivers, staying_limit, edit patience) { return none }
 
   for turn in turns(routes) {
     (route, leeway) = (routes[turn.route], leeways[turn.route])
@@ -24,7 +25,7 @@ pub fn times(morning: Morning, routes: [Route]) -> List<List<Int>>? {
     loop {
       leeways[turn.route] = leeway.with_time(turn.event, time)
       drivers[turn.route] = Errands.of(morning, route, leeways[turn.route])
-      if minding.can_keep_limits(house, drivers, staying_limit) { break }
+      if minding.can_keep_limits(house, drivers, staying_limit, edit patience) { break }
       time += if is_pickup { -1 } else { 1 }
     }
   }

@@ -5,6 +5,7 @@
 import random { Rng }
 import ./household { Household }
 import ./judge { Judge }
+import ./minding { Patience }
 import ./morning { Morning }
 import ./route { Cost, Crew, Route }
 
@@ -25,11 +26,14 @@ const chance_to_overlook = 0.1
 // the search climb out of a dead end. The allowance shrinks to nothing by the last round.
 const first_allowance = 12
 
+// This takes a few seconds, and a small household seldom needs it all.
+const patience_in_rounds = Patience { left: 3_000_000_000 }
+
 // Returns the best routes found in this many rounds for each way of sharing out the cars. The same
 // household always gives the same routes. With `minds_limits`, they can be timed so that no child
 // is at home with no adult for too long.
 pub fn best_routes(morning: Morning, rounds: Size, minds_limits: Bool = false) -> List<Route> {
-  var rng = random.new(0), judge = Judge(minds_limits, in_a_hurry: true)
+  var rng = random.new(0), judge = Judge(minds_limits, patience_in_rounds)
   drafts =
     lineups(morning.house).map(crews => improve(morning, crews, rounds, edit rng, edit judge))
   best = drafts.min_by(draft => draft.score()) else return []
@@ -101,7 +105,7 @@ fn improve(
   }
 
   // Nobody stays out just because their place was overlooked, or was hard to time.
-  var careful = Judge(judge.minds_limits, in_a_hurry: false)
+  var careful = Judge(judge.minds_limits, Patience {})
   best.replan(morning, 0.0, children_in(best.waiting), edit rng, edit careful)
   best.fill_up(morning, edit careful)
   while best.make_way(morning, parties, edit careful) { best.fill_up(morning, edit careful) }

@@ -203,3 +203,13 @@ test "however short the search, nobody is left out who would fit within every li
     }
   }
 }
+
+// A search that only ever followed a few ways of waiting missed these. The scores are the best from
+// trying every order of stops.
+test "it finds best plans that are hard to time" {
+  set_time_limit(120s)
+  (seed, best) = each((3993, (2, 55)), (4713, (0, 88)))
+  var morning = samples.with_limits(samples.at_random(seed, 6), seed, 40)
+  for edit rider in morning.house.children { rider.seat_kind = "belt" }
+  expect outcome(morning, 300) == best
+}
