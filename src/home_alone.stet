@@ -8,6 +8,11 @@ import ./plan { Ride, Run }
 
 pub data Stretch { from: Int, until: Int }
 
+pub spec fn keeps_every_limit(house: Household, runs: [Run], rides: [Ride?]) -> Bool {
+  opaque
+  every who, ride in rides { is_within_limit(house, runs, who, ride) }
+}
+
 pub spec fn is_within_limit(house: Household, runs: [Run], who: Int, ride: Ride?) -> Bool {
   child = house.children.get(who) else return false
   limit = child.home_alone_limit else return true
@@ -50,6 +55,16 @@ pub spec fn is_in(house: Household, runs: [Run], who: Int, minute: Int) -> Bool 
       }
     }
   }
+}
+
+pub fn check_every_limit(house: Household, runs: [Run], rides: [Ride?]) -> Bool {
+  claim result == keeps_every_limit(house, runs, rides)
+
+  for who, ride in rides {
+    if not check_limit(house, runs, who, ride) { return false }
+  }
+
+  true
 }
 
 pub fn check_limit(house: Household, runs: [Run], who: Size, ride: Ride?) -> Bool {

@@ -39,19 +39,20 @@ spec fn keeps_the_rules(morning: Morning, runs: [Run], rides: [Ride?]) -> Bool {
     and every child in 0..rides.size {
       if rides[child] is some(ride) { is_safe(morning, runs, child, ride) }
     }
-    and every child in 0..rides.size {
-      home_alone.is_within_limit(morning.house, runs, child, rides[child])
-    }
+    and home_alone.keeps_every_limit(morning.house, runs, rides)
     and every a in 0..rides.size {
-      every b in 0..rides.size {
-        if a != b {
-          have_own_seats(rides[a], rides[b])
-            and if morning.house.children[a].party == morning.house.children[b].party {
-              are_together(runs, rides[a], rides[b])
-            }
-        }
-      }
+      every b in 0..rides.size { suit_each_other(morning, runs, rides, a, b) }
     }
+}
+
+// Two children never share a seat, and travel together if they're siblings.
+spec fn suit_each_other(morning: Morning, runs: [Run], rides: [Ride?], a: Int, b: Int) -> Bool {
+  (some(first), some(second)) = (rides.get(a), rides.get(b)) else return false
+  children = morning.house.children
+  if a != b {
+    have_own_seats(first, second)
+      and if children.get(a)?.party == children.get(b)?.party { are_together(runs, first, second) }
+  }
 }
 
 // The adult may drive the car, leaves home and is back within their hours, and has time for each
@@ -138,20 +139,33 @@ pub fn Plan.checked(morning: Morning, proposal: Proposal) -> Plan? {
   if rides.size != children.size { return none }
 
   for at, run in runs {
+    invariant every earlier in runs[..at] { can_be_driven(morning, earlier) }
+    invariant every a in 0..at {
+      every b in 0..a {
+        runs[a].adult != runs[b].adult and runs[a].car != runs[b].car
+      }
+    }
+
     if not check_run(morning, run) { return none }
     if runs[..at].any(other => other.adult == run.adult or other.car == run.car) { return none }
   }
 
   for who, entry in rides {
+    invariant every child in 0..who {
+      if rides[child] is some(ride) { is_safe(morning, runs, child, ride) }
+    }
+
     if entry is some(ride) and not check_ride(morning, runs, who, ride) { return none }
   }
 
-  for who, ride in rides {
-    if not home_alone.check_limit(morning.house, runs, who, ride) { return none }
-  }
-
   for a in 0..rides.size {
+    invariant every x in 0..a {
+      every y in 0..rides.size { suit_each_other(morning, runs, rides, x, y) }
+    }
+
     for b in 0..rides.size {
+      invariant every y in 0..b { suit_each_other(morning, runs, rides, a, y) }
+
       if a == b { continue }
       if share_a_seat(rides[a], rides[b]) { return none }
       if children[a].party == children[b].party and are_split(runs, rides[a], rides[b]) {
@@ -160,6 +174,7 @@ pub fn Plan.checked(morning: Morning, proposal: Proposal) -> Plan? {
     }
   }
 
+  if not home_alone.check_every_limit(morning.house, runs, rides) { return none }
   Plan { morning, runs, rides, taken_ignoring_limits: proposal.taken_ignoring_limits }
 }
 
@@ -271,6 +286,21 @@ pub proof fn nobody_sits_on_a_lap(plan: Plan, a: Size, b: Size, car: Size, time:
     if first.off <= second.on { time_goes_forward(plan.morning, run, first.off, second.on) }
     if second.off <= first.on { time_goes_forward(plan.morning, run, second.off, first.on) }
   }
+}
+
+// Whenever a child who may never be left is at home, within anyone's hours, an adult is there too.
+pub proof fn nobody_with_a_limit_of_zero_is_left(plan: Plan, who: Size, minute: Minute) {
+  spec house = plan.morning.house
+
+  require who < plan.rides.size, house.children[who].home_alone_limit == 0
+  require home_alone.is_counted(house, minute)
+  require home_alone.is_at_home(house, plan.runs, who, plan.rides[who], minute)
+
+  claim any adult in 0..house.adults.size { home_alone.is_in(house, plan.runs, adult, minute) }
+
+  prove home_alone.is_within_limit(house, plan.runs, who, plan.rides[who])
+  prove range_list(0, 1440)[minute] == minute
+  prove not home_alone.is_alone(house, plan.runs, who, plan.rides[who], minute)
 }
 
 // Neither sibling has been dropped off by the time that the other is picked up, as long as no drive

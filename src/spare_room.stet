@@ -24,13 +24,16 @@ spec fn could_ride_along(plan: Plan, who: Int) -> Bool {
 spec fn is_free_for(plan: Plan, who: Int, ride: Ride) -> Bool {
   is_safe(plan.morning, plan.runs, who, ride)
     and every other in plan.rides { have_own_seats(ride, other) }
-    and (not plan.morning.house.has_home_alone_limit() or rides_within_limits(plan, who, ride))
+    and rides_within_limits(plan, who, ride)
 }
 
 // The child's own limit is kept, and they don't sit through a wait at home, since only an empty car
 // is sure to be given one.
 spec fn rides_within_limits(plan: Plan, who: Int, ride: Ride) -> Bool {
+  opaque
   house = plan.morning.house
+  if not house.has_home_alone_limit() { return true }
+
   run = plan.runs.get(ride.run) else return false
   home_alone.is_within_limit(house, plan.runs, who, ride)
     and ride.off < run.stops.size
@@ -164,6 +167,10 @@ fn can_ride_along(plan: Plan, who: Size) -> Bool {
   claim result == could_ride_along(plan, who)
 
   for at, run in plan.runs {
+    invariant every ride: Ride {
+      if is_free_for(plan, who, ride) { ride.run >= at }
+    }
+
     for seat in 0..plan.morning.house.cars[run.car].seats.size {
       invariant every ride: Ride {
         if is_free_for(plan, who, ride) and ride.run == at { ride.seat >= seat }
@@ -187,12 +194,14 @@ fn has_free_stretch(plan: Plan, who: Size, run: Size, seat: Size) -> Bool {
     }
 
     for on in 0..off {
+      invariant every earlier in 0..on {
+        not is_free_for(plan, who, Ride { run, seat, on: earlier, off })
+      }
+
       ride = Ride { run, seat, on, off }
       if not check_ride(plan.morning, plan.runs, who, ride) { continue }
       if plan.rides.any(other => share_a_seat(ride, other)) { continue }
-      if not plan.morning.house.has_home_alone_limit() or check_limits(plan, who, ride) {
-        return true
-      }
+      if check_limits(plan, who, ride) { return true }
     }
   }
 
@@ -203,6 +212,8 @@ fn check_limits(plan: Plan, who: Size, ride: Ride) -> Bool {
   claim result == rides_within_limits(plan, who, ride)
 
   house = plan.morning.house
+  if not house.has_home_alone_limit() { return true }
+
   stops = plan.runs[ride.run].stops
   if ride.off >= stops.size { return false }
   for at in ride.on..ride.off {
