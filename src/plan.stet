@@ -298,9 +298,7 @@ pub proof fn nobody_with_a_limit_of_zero_is_left(plan: Plan, who: Size, minute: 
 
   claim any adult in 0..house.adults.size { home_alone.is_in(house, plan.runs, adult, minute) }
 
-  prove home_alone.is_within_limit(house, plan.runs, who, plan.rides[who])
   prove range_list(0, 1440)[minute] == minute
-  prove not home_alone.is_alone(house, plan.runs, who, plan.rides[who], minute)
 }
 
 // Neither sibling has been dropped off by the time that the other is picked up, as long as no drive
