@@ -115,6 +115,13 @@ pub fn Route.with_party_anywhere(
 
   var weave = Weave { crew: @crew }
   weave.go_on(morning, @order, pickups + drop_offs, allows)
+
+  // With someone aboard, the first and last stops at home say how long the adult is in.
+  if weave.cheapest is none and weave.was_refused {
+    weave = Weave { crew: @crew, reorders_at_home: true }
+    weave.go_on(morning, @order, pickups + drop_offs, allows)
+  }
+
   weave.cheapest
 }
 
@@ -125,6 +132,8 @@ type Weave {
   order: List<Event> = [],
   cheapest: Route? = none,
   steps_left: Size = most_steps,
+  reorders_at_home: Bool = false,
+  was_refused: Bool = false,  // A route that keeps its own rules wasn't allowed.
 }
 
 // Tries each way to go on from `order` with these events, keeping the run's in their order.
@@ -141,13 +150,17 @@ fn Weave.go_on(
   if run.is_empty() and party.is_empty() {
     route = Route.of(morning, @crew, @order) else return
     if @cheapest is some(best) and best.cost <= route.cost { return }
-    if allows(route) { @cheapest = route }
+    if allows(route) { @cheapest = route } else { @was_refused = true }
     return
   }
 
   if @is_dead_end(morning, run, party) { return }
   for at, event in party {
-    if party[..at].any(earlier => stays_ahead(morning.house, earlier, event)) { continue }
+    any_order = @reorders_at_home and event.place(morning.house) == morning.house.home
+    if party[..at].any(earlier => stays_ahead(morning.house, earlier, event, any_order)) {
+      continue
+    }
+
     @order.push(event)
     @go_on(morning, run, party[..at] + party[at + 1..], allows)
     _ = @order.pop()
@@ -179,8 +192,8 @@ fn has_missed_stop(house: Household, order: [Event], event: Event) -> Bool {
 
 // Siblings all get in before any gets out. Where they share a stop, one order is as good as any, as
 // long as they get out in the order that their gates open.
-fn stays_ahead(house: Household, earlier: Event, later: Event) -> Bool {
-  earlier.action != later.action or earlier.place(house) == later.place(house)
+fn stays_ahead(house: Household, earlier: Event, later: Event, any_order: Bool) -> Bool {
+  earlier.action != later.action or (earlier.place(house) == later.place(house) and not any_order)
 }
 
 pub fn can_take(morning: Morning, crew: Crew, who: Size) -> Bool {

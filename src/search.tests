@@ -213,3 +213,18 @@ test "it finds best plans that are hard to time" {
   for edit rider in morning.house.children { rider.seat_kind = "belt" }
   expect outcome(morning, 300) == best
 }
+
+// Ann gets in with Kai aboard just as Bob's hours end, but only if Leo gets in before Mia.
+test "siblings get in at home in whichever order keeps an adult there" {
+  kai = Child { ..child("Kai", 2), from: 1, drivers: [0] }
+  mia = Child { ..kai, name: "Mia", from: 0, ready_at: at(8, 0) }
+  ivy = Child { ..child("Ivy", 1), home_alone_limit: 44 }
+  var morning = along_a_road([kai, mia, Child { ..mia, name: "Leo", ready_at: at(7, 42) }, ivy])
+  morning.house.children[2].party = 1
+  morning.house.cars[0] = samples.car("the van", ["belt", "belt", "belt"])
+  morning.house.adults[1].back_by = at(7, 42)
+
+  run = Route.of(morning, Crew { adult: 0, car: 0 }, samples.order("Aa")) else panic("Kai fits")
+  var routes: List<Route> = [run], judge = Judge(true, Patience {})
+  expect find_room(morning, edit routes, [1, 2], [3], edit judge)
+}
