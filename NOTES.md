@@ -43,6 +43,7 @@ None.
 - When any child has a limit, an adult with an empty car waits at home if the stop before or after is
   there, and the run shows `Back home` or `Set off` for it. The old plan is measured as if its adults
   did too, and the limits that it breaks follow its other faults, in the file's order.
+- If the plan that's found with the limits ignored can keep them by waiting, it's the one that's used.
 - When any child has a limit, a child who's crowded out "could go if others stayed behind with an
   adult". Each reason is chosen with the limits ignored.
 - `"home_alone_minutes": null` means no limit, as `"from": null` means home.

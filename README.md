@@ -4,8 +4,8 @@ ride that can't be arranged and says why, and compares driving and ride times wi
 
 The family's old Python module still times the drives. Its cheapest insertion is now only used for
 the comparison: the command instead takes related rides out and replans them together, over and
-over, minding car seats, approved drivers, siblings and each child's ride limit. The real module
-wasn't supplied, so legacy/school_runs.py stands in for it (see NOTES.md).
+over, minding car seats, approved drivers, siblings, each child's ride limit and who is left at home.
+The real module wasn't supplied, so legacy/school_runs.py stands in for it (see NOTES.md).
 
 ## Running it
 Building needs Python 3.11 or later and a C compiler. Keep the folder main.foreign beside the program.
@@ -53,7 +53,9 @@ be loaded the code is 2, and if it crashes or returns a number of the wrong kind
 `--rounds 20000` searches ten times as long as usual. Five children take a moment, and twelve
 usually a few seconds. It's slower when there are many equally good ways to go: twelve siblings at
 one school take half a minute, and a hundred children with loose times take minutes. So can thirty
-in two 16-seaters with four sorts of seat. Lower `--rounds` for those.
+in two 16-seaters with four sorts of seat. Lower `--rounds` for those. Where a
+limit on time alone changes who goes with whom, there's a second search: five children still take
+about a second at most, and twelve usually up to ten seconds, or half a minute if they have all day.
 
 ## The household file
 Copy [examples/family.json](examples/family.json) and change it. Times are on the 24-hour clock.
@@ -66,8 +68,33 @@ Copy [examples/family.json](examples/family.json) and change it. Times are on th
 | `stop_minutes` | Optional. The time to get going after each stop, which is 2 unless you say |
 | `cars` | One or two, each with a `name` and `seats`. A seat has a `name`, and `fits` lists what it can serve as, in your own words. To keep small children out of the front, give that seat a word of its own, and add it to the other seats that an older child may use |
 | `adults` | Each one's `name`, the `cars` that they may drive with the usual one first, `free_from` and `back_by` |
-| `children` | Each one's `name`, `to`, `from` if it isn't home, the `seat` that they need, their approved `drivers`, `ready_at`, `gate_opens`, `due_by` and `ride_limit_minutes` |
+| `children` | Each one's `name`, `to`, `from` if it isn't home, the `seat` that they need, their approved `drivers`, `ready_at`, `gate_opens`, `due_by` and `ride_limit_minutes`. Optionally, `home_alone_minutes` |
 | `travel_together` | Optional. Groups of two or more siblings, as in `[["Mia", "Leo"]]` |
+
+## At home with no adult
+Give a child `home_alone_minutes`, a whole number from 0 to 1440, to limit the minutes **in total**
+that they're at home with no adult. Without it, that child has no limit.
+
+- A child who starts at home is there until their pickup, or all morning if they have no ride. One
+  whose ride ends at home is there from their drop-off. Children never mind each other.
+- An adult is in from `free_from` to `back_by`, except while their run takes them out. To add someone
+  who only stays in, list them as an adult with `"cars": []`.
+- **Minutes outside every adult's hours aren't counted.** If you're both free from 07:15 to 09:30,
+  the plan says nothing about who is at home before or after that.
+
+The limits come before taking more children. A child may leave on an earlier trip, or a trip may wait
+for the other adult, but only as long as a limit needs. An adult with an empty car waits at home, and
+the run shows `Back home` and `Set off` for that. After the runs, the page lists each child who has a
+limit:
+
+```text
+At home with no adult
+  Leo: never
+  Jordan: 59 minutes of the 60 allowed (07:57 to 08:36, 08:45 to 09:05)
+```
+If more children could go with the limits ignored, NOT ARRANGED ends with a line such as "With another
+adult at home, 2 children could go instead of 1." The limits that the old plan breaks are listed with
+its other faults. [examples/home_alone/](examples/home_alone) has some files and their pages.
 
 ## Drives to time
 If a drive that you timed is more than 5 minutes above its estimate, other estimates may be too
@@ -89,6 +116,8 @@ section doesn't affect the exit code.
 - A car isn't handed over during the morning. An adult keeps one car, and a car one adult, so a child
   can be left out while a car stands at home.
 - The old plan's late arrivals aren't listed.
+- An adult counts as in between two stops at home even if children are waiting in the car. That wait
+  counts toward those children's ride limits, and not their time alone.
 
 ## What's proved, checked and tested
 All of this takes Python's drive times as true. It's proved that the command uses the times and
@@ -98,7 +127,7 @@ covers the runs that finish: none says that the command can't panic or take too 
 ### Checked on every run
 The search isn't proved. Its plan is checked before it's printed, and the command stops with a panic
 if a check fails. It's **proved** that the checks can't be skipped, and that they accept exactly the
-plans that keep these rules (src/plan.stet, src/spare_room.stet):
+plans that keep these rules (src/plan.stet, src/home_alone.stet, src/spare_room.stet):
 - A child with a ride is picked up before being dropped off, at the right places, on one run, by an
   approved driver.
 - They have one suitable seat throughout, and nobody else is in it during their ride.
@@ -108,14 +137,17 @@ plans that keep these rules (src/plan.stet, src/spare_room.stet):
 - Nobody is picked up before they're ready, or dropped off before the gate opens or after they're
   due. Each adult has one run at most, in a car of their own that they may drive, from home to home
   within their hours, with time for each drive.
+- No child, with a ride or without, is at home with no adult for longer than their limit.
 - A child who travels without siblings isn't left out if a run already makes their journey with a
   suitable seat free, or if an adult and a car with no run could take them straight there. Nor is
   one who starts at home, if a driver is back from their run in time to do so. Groups of siblings,
-  and rides that need a detour, aren't covered by this check.
+  and rides that need a detour, aren't covered by this check. If any child has a limit on time alone,
+  it covers only rides that keep every limit without moving another stop, and that don't sit through
+  a wait at home.
 
 ### Proved
 - **Reading** (src/household_file.stet). If a file is accepted, the plan is for the household that
-  it describes: each child's drivers, seat, limit, places, times and siblings, and the cars, adults
+  it describes: each child's drivers, seat, limits, places, times and siblings, and the cars, adults
   and timed drives. Each name means exactly one thing, and each group has at least two different
   children. The proof starts from the fields that the JSON library decoded.
 - **Missing rides are named** (src/report.stet, src/main.stet). If a child has no ride, the first
@@ -130,6 +162,9 @@ plans that keep these rules (src/plan.stet, src/spare_room.stet):
   nobody's hours, that a sibling couldn't go alone, or that siblings could go separately. With no
   driver, no seat or no shared driver, no plan at all could take the child. "Could go if others
   stayed behind" and "no run was found" rest on the search, and are only tested.
+- **The time alone** (src/home_alone.stet). The total and the stretches that are worked out for a
+  child are exactly their minutes at home with no adult, in order, with those that touch joined.
+  Printing them is only tested.
 - **The totals** (src/comparison.stet). The new plan's driving is the sum of its drives, each ride
   is its drop-off's time less its pickup's, and "All rides" adds up just the children in both plans.
 - **The old plan's long rides and wrong drivers** (src/old_plan.stet) are all found, with no false
@@ -143,13 +178,22 @@ plans that keep these rules (src/plan.stet, src/spare_room.stet):
 - **The rest of TIME THESE DRIVES:** its place, words, order and minutes, that it prints no other
   drives, and that it changes nothing else. For generated files, a test works the section out from
   the printed runs.
+- **The rest of "At home with no adult":** for generated files, a test works the section out from the
+  printed runs, holds them to the limits, and checks each `Back home` and `Set off`. Others check the
+  line about another adult, and the limits that the old plan breaks.
+- **That a trip is put off only as far as a limit needs,** and that times within the limits are found
+  whenever some runs have any. Both are tested against trying every minute for every stop, in short
+  mornings.
 - **That a good file is accepted,** and that a mistake in one is named.
 - **That nobody else is left out who would simply fit.** The search is built to find any place in a
   spare car or a finished run. For siblings it gives up after 50,000 steps, which is always enough
   for two on a run with up to five others, for three with one other, and in a spare car for five, or
   seven who start at one place. Beyond that it may miss one. One test tries every place for small
   groups, in households of up to 14 children. Another has it find a place that's known to exist, for
-  up to eight siblings with four others.
+  up to eight siblings with four others. With limits on time alone, a test tries every place and time
+  for one child or two siblings, in households of up to six. The search may then also have to try
+  each order of siblings at home, so the sizes above aren't promised for a run that has a child aboard
+  when it calls there.
 - **Which reason is given,** against trying every order of stops, in 600 households.
 - **The old plan's driving, ride times, seats and split siblings,** against a model, for the
   stand-in's plans and for random ones. Its times aren't checked against gates or adults' hours when
@@ -158,4 +202,5 @@ plans that keep these rules (src/plan.stet, src/spare_room.stet):
 - **How good the plan is.** In 170 small households the search takes as many children, with as
   little driving, as trying every possible plan does. It isn't certain to, so "no plan was found"
   doesn't mean that none exists. With groups of up to eight siblings who could go by themselves, a
-  test checks that the plan takes at least that many children.
+  test checks that the plan takes at least that many children. With limits on time alone, the search
+  does as well as trying every plan at every time in 200 more small households.
