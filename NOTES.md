@@ -8,24 +8,27 @@ None.
 2. Each child has a suitable seat of their own for the whole ride.
 3. No ride is longer than that child's limit, counting every stop and wait on the way.
 4. Siblings who travel together are never split up. They all go or all stay, share some of the road
-   in one car, and get in or out at one visit wherever they share a place.
+   in one car, and get in or out at one visit wherever they share a place. One who's off school isn't
+   in the group that day.
 5. The times can be kept: nobody is fetched before they're ready, left at a closed gate or late, no
    drive is given less time than it takes, and no adult or car is on two runs.
-6. No child is forgotten: each has a ride, or is named as not having one.
-7. No child is left out whose ride would simply have fitted within every limit, in a spare car or in a
-   run as it stands. For siblings, that's as far as the search can try every way (README.md gives the
-   sizes).
-8. The household that's planned for is the one in the file.
+6. No child is forgotten. One who's off is given no ride, and is named as off. Every other child has a
+   ride, or is named under NOT ARRANGED.
+7. Unless they're off, no child is left out whose ride would simply have fitted within every limit, in
+   a spare car or in a run as it stands. For siblings, that's as far as the search can try every way
+   (README.md gives the sizes).
+8. The household that's planned for is the one in the file, and just those named by `--off` are off.
 9. What the page says is true: each reason, each total, and each fault of the old plan's.
 10. If any timed drive is slow, every drive in the printed runs either has a time that the family
     gave or is listed under TIME THESE DRIVES. That list has no others.
 11. That section changes nothing else: not the plan, the rest of the page or the exit code. Missing
     rides are still named first.
 12. If the printed runs are followed, no child is at home with no adult for more minutes in total than
-    their `home_alone_minutes`, whether or not they have a ride. The page gives their true minutes.
-    No other rule is bent for this.
+    their `home_alone_minutes`, whether they have a ride, have none or are off. The page gives their
+    true minutes. No other rule is bent for this.
 13. A file with no `home_alone_minutes` is planned and printed as if there were no such field, and as
     quickly.
+14. Without `--off`, the page and the exit code are as if there were no such option, and come as quickly.
 
 ## Other rules
 - Within the limits, the plan takes as many children as it can, and then drives least, so a far school
@@ -47,6 +50,9 @@ None.
 - When any child has a limit, a child who's crowded out "could go if others stayed behind with an
   adult". Each reason is chosen with the limits ignored.
 - `"home_alone_minutes": null` means no limit, as `"from": null` means home.
+- A child who's off counts as one with no ride: at home all morning if their ride starts there, and
+  otherwise never. Their limit binds the new plan, and the old plan is measured against it too.
+- The file's mistakes are reported before a wrong `--off`. Of several wrong names, the first is given.
 - Siblings who could go together are told that they were crowded out, even if one couldn't go alone.
 - A number that's followed by "minutes" has a comma from 1,000 up. Other numbers have none.
 - Seats are offered in the order that the file lists them.
@@ -60,7 +66,7 @@ None.
   is there once, in the direction that it's first driven, with the minutes that the plan gave it.
 - Names and kinds of seat match whatever their capitals. A field that isn't known is refused, and
   so is a name that's given twice in one list of drivers, cars or siblings.
-- The same file and `--rounds` always give the same plan.
+- The same file, `--rounds` and children who are off always give the same plan.
 - legacy/school_runs.py stands in for the family's old module. It estimates drives from map
   positions, and its insertion knows the children's times and how many seats a car has, but not ride
   limits, kinds of seat, approved drivers or siblings.
