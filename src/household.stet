@@ -28,6 +28,7 @@ pub data Child {
   drivers: List<Size>,
   party: Size,  // Siblings who travel together share this number, and nobody else does.
   home_alone_limit: Minutes? = none,  // The most time in total at home with no adult.
+  is_off: Bool = false,  // Off school today, and so has no ride and travels with nobody.
 }
 
 pub data Household {
