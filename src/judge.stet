@@ -20,8 +20,8 @@ pub fn Judge.new(minds_limits: Bool, patience: Patience) -> Judge {
   Judge { minds_limits, patience }
 }
 
-// Says whether the route can be timed beside the others. A child who's neither on a route nor
-// `staying` is taken to have no limit, since their ride may be planned later.
+// Says whether the route can be timed beside the others. A child who's not on a route, not
+// `staying` and not off is taken to have no limit, since their ride may be planned later.
 pub fn Judge.allows(
   edit self,
   morning: Morning,

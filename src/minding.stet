@@ -117,9 +117,14 @@ fn Errands.may_wait(self, crossing: Size) -> Bool {
 
 fn is_out_before(crossing: Size) -> Bool { crossing % 2 == 1 }
 
-// The least limit among those of these children who are at home all morning if they have no ride.
+// The least limit among those who are at home all morning, if these children have no ride. Those
+// who are off never have one.
 pub fn limit_of_staying(house: Household, children: [Size]) -> Int {
   var least = no_limit
+  for who, child in house.children {
+    if child.is_off and child.from == house.home { least = min(least, limit_of(house, who)) }
+  }
+
   for child in children {
     if house.children[child].from == house.home { least = min(least, limit_of(house, child)) }
   }

@@ -260,7 +260,7 @@ fn explore(morning: Morning, adult: Size, car: Size, order: [Event], edit least:
 
   for who, child in house.children {
     next = Event { child: who, action: if on.has(who) { :drop_off } else { :pick_up } }
-    if order.has(next) or not child.drivers.has(adult) { continue }
+    if child.is_off or order.has(next) or not child.drivers.has(adult) { continue }
     explore(morning, adult, car, order + [next], edit least)
   }
 }
@@ -301,6 +301,7 @@ fn options_for(morning: Morning, adult: Size, car: Size) -> List<Option> {
   house = morning.house
   var orders: List<List<Event>> = [[]]
   for who, child in house.children {
+    if child.is_off { continue }
     if not child.drivers.has(adult) or not house.adults[adult].cars.has(car) { continue }
     orders.append(orders.flat_map(order => samples.ways_to_add(order, who)))
   }

@@ -13,7 +13,7 @@ pub data Run { adult: Size, car: Size, stops: List<Stop> }
 // can't change driver or seat on the way.
 pub data Ride { run: Size, seat: Size, on: Size, off: Size }
 
-// `rides` has an entry for each child, which is none if the ride wasn't arranged.
+// `rides` has an entry for each child, which is none if they're off or the ride wasn't arranged.
 pub data Proposal {
   runs: List<Run>,
   rides: List<Ride?>,
@@ -85,7 +85,8 @@ pub spec fn is_safe(morning: Morning, runs: [Run], who: Int, ride: Ride) -> Bool
   pickup = run.stops.get(ride.on) else return false
   drop_off = run.stops.get(ride.off) else return false
 
-  ride.on < ride.off
+  not child.is_off
+    and ride.on < ride.off
     and pickup.place == child.from
     and drop_off.place == child.to
     and child.drivers.has(run.adult)
@@ -204,7 +205,7 @@ pub fn check_ride(morning: Morning, runs: [Run], who: Size, ride: Ride) -> Bool 
 
   child = morning.house.children.get(who) else return false
   run = runs.get(ride.run) else return false
-  if not child.drivers.has(run.adult) { return false }
+  if child.is_off or not child.drivers.has(run.adult) { return false }
 
   car = morning.house.cars.get(run.car) else return false
   seat = car.seats.get(ride.seat) else return false

@@ -50,6 +50,7 @@ test "a child's own rules are each enforced" {
   expect not passes((m, _) => m.house.children[1].gate_opens = at(8, 13))
   expect not passes((m, _) => m.house.children[1].due_by = at(8, 11))
   expect not passes((m, _) => m.house.children[1].to = 3)
+  expect not passes((m, _) => m.house.children[1].is_off = true)
   expect not passes((_, p) => p.rides[1] = ride(1, 3, 2))
   expect not passes((_, p) => p.rides.truncate(1))
 }

@@ -36,3 +36,21 @@ test "so it does with limits on time alone" (seed: Int, size: u8) {
   )
   expect make_plan(morning, each(0, 10)).rides.size == count
 }
+
+test "so it does when some children are off" (seed: Int, size: u8) {
+  set_time_limit(120s)
+  count = Int(size % 10)
+  unlimited = samples.of_any_kind(seed, count)
+  everyone = each(unlimited, samples.with_limits(unlimited, seed, 40), samples.brief(seed, count))
+  morning = samples.with_some_off(everyone, seed)
+  plan = make_plan(morning, each(0, 10))
+  for who, rider in morning.house.children { expect plan.rides[who] is none or not rider.is_off }
+}
+
+test "a child who's off keeps the only adult in, if they're at home" {
+  (from, limit, can_go) = each((0, 23, false), (0, 24, true), (2, 0, true))
+  ivy = Child { ..child("Ivy", 1), from, home_alone_limit: limit, is_off: true }
+  var morning = along_a_road([ivy, Child { ..child("Mia", 1), drivers: [0] }])
+  morning.house.adults.truncate(1)
+  expect make_plan(morning, 10).rides.map(ride => ride is not none) == [false, can_go]
+}

@@ -6,6 +6,7 @@ import ./events { Action, Event }
 import ./household { Adult, Car, Child, Household, Place, Seat, TimedDrive }
 import ./model
 import ./morning { Morning }
+import ./off_school
 import ./old_module { DriveMinutes }
 
 pub fn at(hour: Int, minute: Int) -> Int { hour * 60 + minute }
@@ -186,6 +187,15 @@ pub fn with_limits(take morning: Morning, seed: Int, longest: Size) -> Morning {
     morning.house.children[who].home_alone_limit = limit
   }
 
+  morning
+}
+
+// Has one child off school, if there are any, and often some others.
+pub fn with_some_off(take morning: Morning, seed: Int) -> Morning {
+  var rng = random.new(seed), names = morning.house.children.map(rider => rider.name)
+  rng.shuffle(edit names)
+  names.truncate(1 + rng.below(1 + names.size / 2))
+  morning.house = off_school.mark(morning.house, names)
   morning
 }
 

@@ -12,7 +12,7 @@ import ./route { Cost, Crew, Route }
 // The children who travel as one: a group of siblings, or a child alone.
 type Party = List<Size>
 
-// `waiting` has the parties that aren't on any route.
+// `waiting` has the parties that need a ride and aren't on any route.
 type Draft { routes: List<Route>, waiting: List<Party> }
 
 // Taking one more child is worth any amount of driving.
@@ -71,7 +71,10 @@ fn lineups(house: Household) -> List<List<Crew>> {
 
 fn parties_of(house: Household) -> List<Party> {
   var parties = Map<Size, Party>()
-  for at, child in house.children { parties.get_or_insert(child.party, []).push(at) }
+  for at, child in house.children {
+    if not child.is_off { parties.get_or_insert(child.party, []).push(at) }
+  }
+
   parties.values()
 }
 

@@ -170,6 +170,25 @@ test "within limits on time alone, it does as well as trying every plan at every
   expect held_back > 10
 }
 
+test "so it does when some children are off, and their limits count all morning" {
+  set_time_limit(120s)
+  var held_back = 0
+  for seed in 0..200 {
+    morning = samples.with_some_off(samples.brief(seed, 3 + seed % 3), seed)
+    best = model.best_within_limits(morning)
+    expect (seed, outcome(morning, 200)) == (seed, best)
+
+    var unminded = copy morning
+    for edit rider in unminded.house.children {
+      if rider.is_off { rider.home_alone_limit = none }
+    }
+
+    if best != model.best_within_limits(unminded) { held_back += 1 }
+  }
+
+  expect held_back > 10
+}
+
 // Says whether one child or two could be put among a crew's events, with every run timed afresh.
 fn fits_within_limits(morning: Morning, routes: [Route], crew: Crew, party: Party) -> Bool {
   other = routes.first_where(route => route.crew != crew)
@@ -192,8 +211,10 @@ fn fits_within_limits(morning: Morning, routes: [Route], crew: Crew, party: Part
 
 test "however short the search, nobody is left out who would fit within every limit" {
   set_time_limit(120s)
+  is_anyone_off = each(false, true)
   for seed in 0..600 {
-    morning = samples.brief(seed, 2 + seed % 5)
+    everyone = samples.brief(seed, 2 + seed % 5)
+    morning = if is_anyone_off { samples.with_some_off(everyone, seed) } else { everyone }
     routes = best_routes(morning, seed % 2 * 10, true)
     for party in parties_of(morning.house) {
       if party.size > 2 or routes.any(route => route.takes(party[0])) { continue }

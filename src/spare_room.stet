@@ -7,12 +7,13 @@ import ./home_alone
 import ./morning { Morning }
 import ./plan { Plan, Ride, check_ride, have_own_seats, is_safe, share_a_seat }
 
-// The child travels without siblings, and could have gone without changing anyone else's ride or
-// breaking a limit on time alone.
+// The child needs a ride, travels without siblings, and could have gone without changing anyone
+// else's ride or breaking a limit on time alone.
 pub spec fn would_have_fitted(plan: Plan, who: Int) -> Bool {
   children = plan.morning.house.children
   child = children.get(who) else return false
-  every other, rider in children { other == who or rider.party != child.party }
+  not child.is_off
+    and every other, rider in children { other == who or rider.party != child.party }
     and (could_ride_along(plan, who) or could_have_a_trip(plan, who))
 }
 
@@ -156,6 +157,7 @@ pub fn has_room_for(plan: Plan, who: Size) -> Bool {
   claim result == would_have_fitted(plan, who)
 
   children = plan.morning.house.children
+  if children[who].is_off { return false }
   for other, rider in children {
     if other != who and rider.party == children[who].party { return false }
   }

@@ -40,6 +40,10 @@ test "an adult and a car with no run are noticed" {
   expect not has_room_beside_mia(Child { ..leo, seat_kind: "toddler" })
 }
 
+test "a child who's off isn't owed a place" {
+  expect not has_room_beside_mia(Child { ..child("Leo", each(1, 2)), is_off: true })
+}
+
 test "time for another trip after a run is noticed" {
   leo = Child { ..child("Leo", 2), drivers: [0], due_by: at(8, 34) }
   expect has_room_beside_mia(leo)
