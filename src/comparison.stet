@@ -28,6 +28,7 @@ fn rows(plan: Plan, before: OldPlan) -> List<List<Text>> {
   ]
 
   for who, child in plan.morning.house.children {
+    if child.is_off { continue }
     (was, now) = (before.rides[who]?.minutes, ride_minutes(plan, who))
     table_rows.push(row("{child.name}'s ride", was, now) + ["{child.ride_limit}"])
   }

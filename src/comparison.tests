@@ -20,6 +20,18 @@ test "a child who's in only one plan isn't counted as a saving" {
     """
 }
 
+test "a child who's off has no row, and doesn't make the plans differ" {
+  morning = along_a_road([Child { ..child("Leo", 2), is_off: true }, child("Mia", 1)])
+  expect describe(planner.make_plan(morning, 20), OldPlan.of(morning)) == """
+    Compared with the old plan, in minutes
+                  Old  New  Change  Limit
+      Driving      20   20       0
+      Mia's ride   12   12       0     60
+      All rides    12   12       0
+
+    """
+}
+
 test "where the new plan is worse, it says so" {
   before = OldPlan { driving: 20, rides: [OldRide { adult: 0, minutes: 9 }], faults: [] }
   expect describe(planner.make_plan(along_a_road([child("Mia", 1)]), 20), before) == """

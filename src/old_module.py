@@ -33,14 +33,17 @@ def plan(house, drives):
         school_runs.Driver(len(house.cars[car].seats), house.adults[adult].free_from, house.adults[adult].back_by)
         for adult, car in crews
     ]
+    going = {number: child for number, child in enumerate(house.children) if not child.is_off}
+    child_of = list(going)
     riders = [
         school_runs.Rider(child.from_, child.to, child.ready_at, child.gate_opens, child.due_by)
-        for child in house.children
+        for child in going.values()
     ]
 
     planner = school_runs.Planner(drives, house.home, house.stop_minutes)
     runs = []
     for (adult, car), driver, stops in zip(crews, drivers, planner.plan(drivers, riders)):
         times = planner.time_run(driver, stops)
-        runs.append(OldRun(adult, car, [OldStop(stop.rider, stop.is_pickup, time) for stop, time in zip(stops, times)]))
+        timed = [OldStop(child_of[stop.rider], stop.is_pickup, time) for stop, time in zip(stops, times)]
+        runs.append(OldRun(adult, car, timed))
     return runs

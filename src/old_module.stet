@@ -17,7 +17,8 @@ pub port OldModule {
   // timed.
   estimate_timed_drives(house: Household) readonly -> List<DriveMinutes> fails glue.LibraryError
 
-  // Plans by cheapest insertion. The result is only for comparing, and is never offered to drive.
+  // Plans by cheapest insertion, for the children who aren't off. The result is only for comparing,
+  // and is never offered to drive.
   plan(house: Household, drives: [List<DriveMinutes>]) readonly -> List<OldRun>
     fails glue.LibraryError
 }

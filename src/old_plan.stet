@@ -19,7 +19,8 @@ pub type Fault =
   | split(child: Size)  // The first of the siblings.
   | left_alone(child: Size, minutes: Int)
 
-// `rides` has an entry for each child, which is none if the old module left them out.
+// `rides` has an entry for each child, which is none if they're off or the old module left them
+// out.
 pub data OldPlan { driving: Int, rides: List<OldRide?>, faults: List<Fault> }
 
 pub data NoOldPlan { why: Text }
@@ -126,8 +127,8 @@ fn partly_taken(house: Household, order: [Event]) -> List<Size> {
   found
 }
 
-// Returns none unless Python's answer names only what exists, and picks each of its children up
-// once and later drops them off, on the same run.
+// Returns none unless Python's answer names only what exists, takes nobody who's off, and picks
+// each of its children up once and later drops them off, on the same run.
 fn rides_in(morning: Morning, runs: [OldRun]) -> List<OldRide?>? {
   house = morning.house
   var rides: List<OldRide?> = List.filled(house.children.size, none)
@@ -138,6 +139,7 @@ fn rides_in(morning: Morning, runs: [OldRun]) -> List<OldRide?>? {
     var aboard_since = Map<Size, Int>()
     for stop in run.stops {
       if stop.child >= rides.size or rides[stop.child] is not none { return none }
+      if house.children[stop.child].is_off { return none }
       if stop.is_pickup {
         if aboard_since.has(stop.child) { return none }
         aboard_since[stop.child] = stop.time

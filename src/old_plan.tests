@@ -45,6 +45,26 @@ test "an answer that makes no sense is refused" {
   expect OldPlan.of(morning) fails NoOldPlan { .. }
 }
 
+test "so is one that takes a child who's off" {
+  on = OldStop { child: 0, is_pickup: true, time: 480 }
+  stops: List<OldStop> = [on, OldStop { ..on, is_pickup: false, time: 492 }]
+  OldModule.plan.answer_next([OldRun { adult: 0, car: 0, stops }])
+  expect OldPlan.of(along_a_road([Child { ..child("Mia", 1), is_off: true }])) fails NoOldPlan {
+    ..,
+  }
+}
+
+test "a child who's off has no old ride, but their limit on time alone still counts" {
+  ivy = Child { ..child("Ivy", 4), home_alone_limit: 23, is_off: true }
+  var morning = along_a_road([ivy, child("Mia", 1)])
+  morning.house.adults.truncate(1)
+  expect OldPlan.of(morning) == OldPlan {
+    driving: 20,
+    rides: [none, OldRide { adult: 0, minutes: 12 }],
+    faults: [:left_alone(0, 24)],
+  }
+}
+
 // Leaves only the rules that the old module knows.
 fn without_new_rules(take morning: Morning) -> Morning {
   for who in 0..morning.house.children.size {
@@ -165,7 +185,8 @@ fn expect_measured(morning: Morning, runs: [OldRun], measured: OldPlan) {
 
 test "the old module's plan is measured by the rules" (seed: Int, size: u8) {
   unlimited = samples.of_any_kind(seed, Int(size % 9))
-  morning = each(unlimited, samples.with_limits(unlimited, seed, 30))
+  limited = samples.with_limits(unlimited, seed, 30)
+  morning = each(unlimited, limited, samples.with_some_off(limited, seed))
   expect_measured(morning, OldModule.plan(morning.house, morning.drives), OldPlan.of(morning))
 }
 
