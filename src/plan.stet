@@ -179,6 +179,11 @@ pub fn Plan.checked(morning: Morning, proposal: Proposal) -> Plan? {
   Plan { morning, runs, rides, taken_ignoring_limits: proposal.taken_ignoring_limits }
 }
 
+// Says whether any child who needs a ride has none.
+pub fn Plan.misses_a_ride(self) -> Bool {
+  any who, child in @morning.house.children { @rides[who] is none and not child.is_off }
+}
+
 fn check_run(morning: Morning, run: Run) -> Bool {
   claim result == can_be_driven(morning, run)
 

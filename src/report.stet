@@ -1,5 +1,5 @@
-// Words a plan for the family: each adult's run, the rides that couldn't be arranged, any drives to
-// time, and the time that children are at home with no adult.
+// Words a plan for the family: each adult's run, the rides that couldn't be arranged, who's off
+// school, any drives to time, and the time that children are at home with no adult.
 import unicode
 import ./clock
 import ./home_alone
@@ -12,7 +12,7 @@ import ./slow_drives { Drive }
 // If any ride wasn't arranged, the page begins by saying so, and names each such child and ride.
 pub spec fn names_missing_rides(page: [u8], plan: Plan) -> Bool {
   every who, ride in plan.rides {
-    if ride is none {
+    if ride is none and plan.morning.house.children.get(who)?.is_off != true {
       page.starts_with("NOT ARRANGED\n") and page.contains(notice(plan.morning.house, who))
     }
   }
@@ -50,10 +50,19 @@ pub fn describe(plan: Plan) -> Text {
   claim names_missing_rides(result, plan)
   claim asks_for_times(result, plan)
 
-  rest = drives_to_time(plan) + describe_runs(plan)
-  if not plan.rides.has(none) { return rest }
+  var rest = drives_to_time(plan) + describe_runs(plan)
+  if off_today(plan.morning.house) is some(line) { rest = above(line, rest) }
+  if plan.misses_a_ride() { above(unarranged(plan), rest) } else { rest }
+}
 
-  if rest.is_empty() { unarranged(plan) } else { unarranged(plan) + "\n" + rest }
+// With no adults there may be no `rest`, and then the comparison brings the blank line.
+fn above(section: Str, rest: Str) -> Text {
+  if rest.is_empty() { section } else { section + "\n" + rest }
+}
+
+fn off_today(house: Household) -> Text? {
+  names = house.children.filter(child => child.is_off).map(child => child.name)
+  if names.is_empty() { none } else { "Off school today: {listed(names)}\n" }
 }
 
 // Returns the section and the blank line that follows it, or nothing.
@@ -190,7 +199,7 @@ fn unarranged(plan: Plan) -> Text {
   house = plan.morning.house
   var text = "NOT ARRANGED\n"
   for who, child in house.children {
-    if plan.rides[who] is not none { continue }
+    if plan.rides[who] is not none or child.is_off { continue }
     (from, to) = (house.places[child.from].name, house.places[child.to].name)
     text.add("  {child.name} has no ride from {from} to {to}")
     text.add(", due by {clock.show(child.due_by)}.\n    {explain(plan.morning, who)}.\n")

@@ -1,4 +1,5 @@
 import ./household { Child }
+import ./off_school
 import ./planner
 import ./samples { along_a_road, at, child }
 
@@ -102,6 +103,33 @@ test "that line compares with the plan for the same household with no limits" (
   if more > max(taken, 1) {
     expect describe(plan).contains(" home, {more} children could go instead of {taken}.\n\n")
   }
+}
+
+test "those who are off come after the missing rides, and no reason names them" {
+  mia = Child { ..child("Mia", 1), drivers: [0] }
+  var morning = along_a_road([child("Zoë", 1), mia, Child { ..mia, name: "Leo", drivers: [1] }])
+  for edit sibling in morning.house.children { sibling.party = 0 }
+  morning.house = off_school.mark(morning.house, ["ZOË"])
+  expect describe(planner.make_plan(morning, 20)) == """
+    NOT ARRANGED
+      Mia has no ride from Home to School 1, due by 09:00.
+        Mia and Leo travel together, and no one driver is approved for each of them.
+      Leo has no ride from Home to School 1, due by 09:00.
+        Mia and Leo travel together, and no one driver is approved for each of them.
+
+    Off school today: Zoë
+
+    Ann has no run.
+
+    Bob has no run.
+
+    """
+}
+
+test "with no adults, no blank line is left over after those who are off" {
+  var morning = along_a_road([Child { ..child("Mia", 1), drivers: [], is_off: true }])
+  morning.house.adults = []
+  expect describe(planner.make_plan(morning, 20)) == "Off school today: Mia\n"
 }
 
 fn reason_for_mia(children: [Child], are_siblings: Bool = false) -> Text {
