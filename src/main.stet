@@ -1,10 +1,11 @@
-// school-runs [--rounds N] HOUSEHOLD
+// school-runs [--rounds N] [--off NAME]... HOUSEHOLD
 import cli
 import io
 import system
 import ./comparison
 import ./household_file
 import ./morning { Morning }
+import ./off_school
 import ./old_plan { OldPlan }
 import ./planner
 import ./report
@@ -13,9 +14,12 @@ import ./report
 data Options {
   household: cli.File,
   rounds: Size = 2000,  // replan N times for each way of sharing out the cars
+  off: List<Text>,      // a child who's off school today and needs no ride
 }
 
-Options is cli.Cli { household as "HOUSEHOLD", rounds as "--rounds N" }
+Options is cli.Cli {
+  household as "HOUSEHOLD", rounds as "--rounds N", off as "--off NAME"
+}
 
 const some_unarranged: u8 = 1
 const bad_input: u8 = 2
@@ -41,11 +45,11 @@ fn print(text: Str) {
   }
 }
 
-fn read_morning(file: cli.File) -> Morning {
+fn read_morning(file: cli.File, off: [Text]) -> Morning {
   claim if succeeds {
     any io.read(path) returned source {
       path == file.path() and any household_file.read(given) returned house {
-        given == source and identical(house, result.house)
+        given == source and off_school.is_marked(result.house, house, off)
       }
     }
   }
@@ -55,7 +59,11 @@ fn read_morning(file: cli.File) -> Morning {
     fail Failure { exit_code: bad_input, message: e.message }
   }
 
-  Morning.timed(house) catch e {
+  today = off_school.mark(house, off) catch e {
+    fail Failure { exit_code: bad_input, message: "--off: no child is named {e.name}" }
+  }
+
+  Morning.timed(today) catch e {
     fail Failure {
       exit_code: went_wrong,
       message: "the old module couldn't time the drives: {e.why}",
@@ -64,10 +72,10 @@ fn read_morning(file: cli.File) -> Morning {
 }
 
 fn run(options: Options) -> u8 {
-  // The plan is for the household that was read.
+  // The plan is for the household that was read, with those off who were named.
   claim before planner.make_plan(morning, _) {
-    any read_morning(file) returned found {
-      file == options.household and identical(found, morning)
+    any read_morning(file, off) returned found {
+      file == options.household and off == options.off and identical(found, morning)
     }
   }
 
@@ -75,11 +83,11 @@ fn run(options: Options) -> u8 {
 
   claim if succeeds {
     print returned _ and any planner.make_plan returned plan {
-      result == if any ride in plan.rides { ride is none } { 1 } else { 0 }
+      result == if report.has_missing_ride(plan) { 1 } else { 0 }
     }
   }
 
-  morning = read_morning(options.household)
+  morning = read_morning(options.household, options.off)
   plan = planner.make_plan(morning, options.rounds)
 
   // The runs are printed first, so that the family has them even if the old planner fails.
@@ -89,7 +97,7 @@ fn run(options: Options) -> u8 {
   }
 
   print("\n" + comparison.describe(plan, before))
-  if plan.rides.has(none) { some_unarranged } else { 0 }
+  if plan.misses_a_ride() { some_unarranged } else { 0 }
 }
 
 fn main() -> u8 {

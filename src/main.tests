@@ -9,6 +9,7 @@ const family: Str = embed "../examples/family.json"
 const family_plan: Str = embed "../examples/family.out"
 const slow_examples = embed "../examples/slow_drives/"
 const home_alone_examples = embed "../examples/home_alone/"
+const off_examples = embed "../examples/off_school/"
 
 // Runs the command where family.json holds this text.
 fn run_on(household: Str, arguments: Str, check: fn(CommandResult)) {
@@ -80,6 +81,57 @@ test "a bad limit on time alone is refused" with scenarios {
   })
 }
 
+fn off_example(file: Str) -> Text {
+  (_, contents) = off_examples.first_where(((name, _)) => name == file) else panic("no such file")
+  contents.utf8_lossy()
+}
+
+test "those who are off are named, and the others' rides are planned" with scenarios {
+  (name, arguments) = each(
+    ("one", "family.json --off Kai"),
+    ("sibling", "family.json --off Leo"),
+    ("two", "--off amara --off JORDAN family.json --off Amara"),
+    ("group_of_three", "family.json --off Mia"),
+    ("not_arranged", "family.json --off Amara"),
+    ("sibling_who_cant_go", "family.json --off Mia"),
+  )
+
+  run_on(off_example("{name}.json"), arguments, ran => {
+    expect ran == CommandResult {
+      exit_code: if name == "not_arranged" { 1 } else { 0 },
+      stdout: off_example("{name}.out"),
+    }
+  })
+}
+
+test "everyone may be off" with scenarios {
+  arguments = "family.json --off Kai --off Amara --off Jordan --off Leo --off Mia"
+  run_on(off_example("one.json"), arguments, ran => {
+    expect ran == CommandResult { stdout: off_example("everyone.out") }
+  })
+}
+
+test "a name that isn't a child's is refused" with scenarios {
+  name = each("Noah", "Ruth")
+  run_on(off_example("one.json"), "family.json --off Kai --off {name}", ran => {
+    expect ran
+      == CommandResult { exit_code: 2, stderr: "school-runs: --off: no child is named {name}\n" }
+  })
+}
+
+test "a mistake in the entry of a child who's off is still named" with scenarios {
+  run_on(family.replace(`["Ruth"]`, `["Ruht"]`), "family.json --off Mia", ran => {
+    expect ran
+      == CommandResult { exit_code: 2, stderr: "school-runs: Mia: no adult is named Ruht\n" }
+  })
+}
+
+test "the help has the option for a child who's off" with scenarios {
+  run_on(family, "--help", ran => {
+    expect ran.exit_code == 0 and ran.stdout.contains("--off NAME")
+  })
+}
+
 test "a mistake in the file is named, and nothing is planned" with scenarios {
   run_on(family.replace(`["Ruth"]`, `["Ruht"]`), "family.json", ran => {
     expect ran
@@ -113,7 +165,7 @@ test "a missing ride is still named if the old planner fails" with scenarios {
 }
 
 test "a mistake in the command line is refused" with scenarios {
-  run_on(family, each("", "family.json --rounds -1"), ran => {
+  run_on(family, each("", "family.json --rounds -1", "family.json --off"), ran => {
     expect ran.exit_code == 2 and ran.stdout == "" and ran.stderr.starts_with("school-runs")
   })
 }

@@ -9,10 +9,20 @@ import ./obstacles
 import ./plan { Plan, Run, Stop }
 import ./slow_drives { Drive }
 
+// The child has no ride, and isn't off.
+spec fn is_missing(plan: Plan, who: Int) -> Bool {
+  child = plan.morning.house.children.get(who) else return false
+  plan.rides.get(who) is some(none) and not child.is_off
+}
+
+pub spec fn has_missing_ride(plan: Plan) -> Bool {
+  any who in 0..plan.rides.size { is_missing(plan, who) }
+}
+
 // If any ride wasn't arranged, the page begins by saying so, and names each such child and ride.
 pub spec fn names_missing_rides(page: [u8], plan: Plan) -> Bool {
-  every who, ride in plan.rides {
-    if ride is none and plan.morning.house.children.get(who)?.is_off != true {
+  every who in 0..plan.rides.size {
+    if is_missing(plan, who) {
       page.starts_with("NOT ARRANGED\n") and page.contains(notice(plan.morning.house, who))
     }
   }

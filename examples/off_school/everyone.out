@@ -1,0 +1,10 @@
+Off school today: Mia, Leo, Jordan, Amara and Kai
+
+Dan has no run.
+
+Ruth has no run.
+
+Compared with the old plan, in minutes
+             Old  New  Change  Limit
+  Driving      0    0       0
+  All rides    0    0       0
