@@ -209,6 +209,73 @@ test "from any file to its page, every rule is kept" (seed: Int, size: u8) with 
   })
 }
 
+fn names_off(morning: Morning) -> List<Text> {
+  morning.house.children.filter(child => child.is_off).map(child => child.name)
+}
+
+// In capitals, and in the reverse of the file's order.
+fn off_arguments(morning: Morning) -> Text {
+  names_off(morning).reversed().map(name => "--off '{name.upper_ascii()}'").join(" ")
+}
+
+// Where the line about those who are off belongs, and the line with its blank one.
+fn off_section(morning: Morning, ran: CommandResult) -> (Size, Text) {
+  var names = names_off(morning)
+  last = names.pop() else panic("someone is off")
+  others = if names.is_empty() { "" } else { names.join(", ") + " and " }
+  at = if ran.exit_code == 0 { 0 } else { ran.stdout.cut_text("\n\n").0.size + 2 }
+  (at, "Off school today: {others}{last}\n\n")
+}
+
+test "with some children off, every rule is still kept" (seed: Int, size: u8) with scenarios {
+  set_time_limit(120s)
+  usual = samples.with_limits(samples.of_any_kind(seed, 1 + Int(size % 12)), seed, 60)
+  morning = samples.with_some_off(usual, seed)
+  arguments = "family.json --rounds 10 {off_arguments(morning)}"
+  run_on(samples.as_file(usual.house), arguments, ran => {
+    taken = page.expect_safe_runs(morning, ran.stdout)
+    for who, child in morning.house.children {
+      missing = ran.stdout.count("  {child.name} has no ride from ")
+      expect Int(child.is_off) + Int(taken.has(who)) + missing == 1
+      expect ran.stdout.count("  {child.name}'s ride ") == Int(not child.is_off)
+    }
+
+    (at, section) = off_section(morning, ran)
+    expect ran.stdout[at..].starts_with(section)
+    expect ran.stdout.contains("\n\n{page.times_alone(morning, ran.stdout)}\nCompared with")
+
+    needed = morning.house.children.count(child => not child.is_off)
+    expect ran.exit_code == if taken.size == needed { 0 } else { 1 }
+    expect ran.stderr == ""
+  })
+}
+
+test "a child with no limit who's off is as if cut from the file" (seed: Int, size: u8)
+    with scenarios {
+  set_time_limit(120s)
+  unlimited = samples.of_any_kind(seed, 1 + Int(size % 10))
+  var usual = each(unlimited, samples.with_limits(unlimited, seed, 60))
+  morning = samples.with_some_off(usual, seed)
+  off = names_off(morning)
+  for edit child in usual.house.children {
+    if off.has(child.name) { child.home_alone_limit = none }
+  }
+
+  var cut = copy usual.house
+  cut.children.retain(child => not off.has(child.name))
+  (whole, rest) = (samples.as_file(usual.house), samples.as_file(cut))
+  scenarios.run(main, autostart: false, files: [("family.json", whole), ("cut.json", rest)], () => {
+    by_hand = run_command("cut.json --rounds 10")
+    expect by_hand.stderr == ""
+
+    var expected = by_hand.stdout
+    (at, section) = off_section(morning, by_hand)
+    expected.insert(at, section)
+    expect run_command("{off_arguments(morning)} family.json --rounds 10")
+      == CommandResult { ..by_hand, stdout: expected }
+  })
+}
+
 // The first run is told that each timed drive matched its estimate, so it has no section to print.
 test "slow drives add their section and change nothing else" (seed: Int, size: u8) with scenarios {
   set_time_limit(120s)

@@ -24,6 +24,13 @@ sed '/"drivers"/d; /"ready_at"/d; s/\[\["Mia", "Leo"\]\]/[]/' "$examples/family.
 expect_exit 0 empty.json
 grep -q 'Ruth has no run' out
 
+expect_exit 0 --off amara "$examples/off_school/two.json" --off JORDAN
+diff "$examples/off_school/two.out" out
+
+expect_exit 2 "$examples/family.json" --off Noah
+[ ! -s out ]
+grep -q 'no child is named Noah' err
+
 expect_exit 2 missing.json
 grep -q 'no such file or folder' err
 
