@@ -27,11 +27,13 @@ const went_wrong: u8 = 3
 
 data Failure { exit_code: u8, message: Text }
 
-// The first thing printed names every missing ride and drive to time, whatever goes wrong
-// afterward.
+// The first thing printed names every missing ride, child who's off and drive to time, whatever
+// goes wrong afterward.
 claim before print(page) {
   print called or any planner.make_plan returned plan {
-    report.names_missing_rides(page, plan) and report.asks_for_times(page, plan)
+    report.names_missing_rides(page, plan)
+      and report.names_those_off(page, plan)
+      and report.asks_for_times(page, plan)
   }
 }
 

@@ -54,6 +54,12 @@ pub fn OldPlan.of(morning: Morning) -> OldPlan {
       and blames_the_right_rides(morning.house, result.rides, result.faults)
   }
 
+  claim if succeeds {
+    every who, child in morning.house.children {
+      if child.is_off { result.rides[who] is none }
+    }
+  }
+
   house = morning.house
   runs = OldModule.plan(house, morning.drives) catch e { fail NoOldPlan { why: e.message } }
   rides = rides_in(morning, runs) else fail NoOldPlan { why: "its stops don't make sense" }

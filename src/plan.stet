@@ -294,6 +294,26 @@ pub proof fn nobody_sits_on_a_lap(plan: Plan, a: Size, b: Size, car: Size, time:
   }
 }
 
+pub proof fn nobody_who_is_off_is_driven(plan: Plan, who: Size) {
+  require who < plan.rides.size, plan.morning.house.children[who].is_off
+  claim plan.rides[who] is none
+}
+
+// A child who's off, and whose ride would have started at home, is never left there for longer than
+// their limit.
+pub proof fn nobody_who_is_off_is_left_too_long(plan: Plan, who: Size, limit: Int) {
+  spec house = plan.morning.house
+
+  require who < plan.rides.size, house.children[who].is_off, house.children[who].from == house.home
+  require house.children[who].home_alone_limit is some(own) and own == limit
+
+  claim limit >= range_list(0, 1440).count(minute => {
+    home_alone.is_counted(house, minute) and every adult in 0..house.adults.size {
+      not home_alone.is_in(house, plan.runs, adult, minute)
+    }
+  })
+}
+
 // Whenever a child who may never be left is at home, within anyone's hours, an adult is there too.
 pub proof fn nobody_with_a_limit_of_zero_is_left(plan: Plan, who: Size, minute: Minute) {
   spec house = plan.morning.house

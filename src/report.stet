@@ -35,6 +35,16 @@ spec fn notice(house: Household, who: Int) -> [u8] {
   "  {child.name} has no ride from {from.name} to {to.name}"
 }
 
+// If anyone is off, the page has the line that names just them, in order. It comes first unless a
+// ride is missing.
+pub spec fn names_those_off(page: [u8], plan: Plan) -> Bool {
+  names = plan.morning.house.children.filter(child => child.is_off).map(child => child.name)
+  line = "Off school today: {listed(names)}\n"
+  if names.size > 0 {
+    if has_missing_ride(plan) { page.contains(line) } else { page.starts_with(line) }
+  }
+}
+
 // If any timed drive is slow, the page has a line for each drive of the runs that wasn't timed, in
 // one direction or the other.
 pub spec fn asks_for_times(page: [u8], plan: Plan) -> Bool {
@@ -58,6 +68,7 @@ spec fn request(morning: Morning, from: Int, to: Int) -> [u8] {
 // Rides that weren't arranged come first, where they can't be missed.
 pub fn describe(plan: Plan) -> Text {
   claim names_missing_rides(result, plan)
+  claim names_those_off(result, plan)
   claim asks_for_times(result, plan)
 
   var rest = drives_to_time(plan) + describe_runs(plan)
@@ -140,6 +151,8 @@ pub fn party_names(morning: Morning, who: Size) -> Text {
 
 // Joins names as in "Mia, Leo and Kai".
 fn listed(names: [Text]) -> Text {
+  claim every name in names { result.contains(name) }
+
   if names.size < 2 { return names.join("") }
   "{names[..names.size - 1].join(", ")} and {names[names.size - 1]}"
 }
@@ -209,6 +222,11 @@ fn unarranged(plan: Plan) -> Text {
   house = plan.morning.house
   var text = "NOT ARRANGED\n"
   for who, child in house.children {
+    invariant text.starts_with("NOT ARRANGED\n")
+    invariant every earlier in 0..who {
+      if is_missing(plan, earlier) { text.contains(notice(house, earlier)) }
+    }
+
     if plan.rides[who] is not none or child.is_off { continue }
     (from, to) = (house.places[child.from].name, house.places[child.to].name)
     text.add("  {child.name} has no ride from {from} to {to}")
