@@ -46,9 +46,9 @@ The old plan breaks rules that the new one keeps
   Leo rides for 38 minutes, and the limit is 20.
   Amara rides for 35 minutes, and the limit is 30.
 ```
-It exits with 0 if every ride was arranged, 1 if some weren't, 2 for a mistake in the file or the
-command line, and 3 if the Python module raised an error or the output was lost. If that module can't
-be loaded the code is 2, and if it crashes or returns a number of the wrong kind, it's a panic, 101.
+It exits with 0 if every ride that's needed was arranged, 1 if some weren't, 2 for a mistake in the file
+or the command line, and 3 if the Python module raised an error or the output was lost. If that module
+can't be loaded the code is 2, and if it crashes or returns a number of the wrong kind, it's a panic, 101.
 
 `--rounds 20000` searches ten times as long as usual. Five children take a moment, and twelve
 usually a few seconds. It's slower when there are many equally good ways to go: twelve siblings at
@@ -56,6 +56,25 @@ one school take half a minute, and a hundred children with loose times take minu
 in two 16-seaters with four sorts of seat. Lower `--rounds` for those. Where a
 limit on time alone changes who goes with whom, there's a second search: five children still take
 about a second at most, and twelve usually up to ten seconds, or half a minute if they have all day.
+
+## Off school today
+When a child is ill or their school is shut, leave the file as it is, and name them with `--off NAME`:
+
+    tmp/main examples/family.json --off Kai --off mia
+
+Give it once for each child, before or after the file, in any capitals. A name that isn't a child's in
+the file is a mistake, and nothing is planned. The whole file is still checked. After any NOT ARRANGED
+section, the page begins:
+
+```text
+Off school today: Mia and Kai
+```
+They have no ride in the new plan or the old, and no row in the comparison. The rest of their siblings
+still go, and still travel together.
+
+**Their `home_alone_minutes` still counts.** A child who's off is at home all morning if their ride
+would have started there, so a trip may wait for the other adult, or another child's ride may not be
+arranged. One whose ride starts somewhere else isn't counted as at home.
 
 ## The household file
 Copy [examples/family.json](examples/family.json) and change it. Times are on the 24-hour clock.
@@ -75,8 +94,8 @@ Copy [examples/family.json](examples/family.json) and change it. Times are on th
 Give a child `home_alone_minutes`, a whole number from 0 to 1440, to limit the minutes **in total**
 that they're at home with no adult. Without it, that child has no limit.
 
-- A child who starts at home is there until their pickup, or all morning if they have no ride. One
-  whose ride ends at home is there from their drop-off. Children never mind each other.
+- A child who starts at home is there until their pickup, or all morning if they're off or have no
+  ride. One whose ride ends at home is there from their drop-off. Children never mind each other.
 - An adult is in from `free_from` to `back_by`, except while their run takes them out. To add someone
   who only stays in, list them as an adult with `"cars": []`.
 - **Minutes outside every adult's hours aren't counted.** If you're both free from 07:15 to 09:30,
@@ -131,28 +150,34 @@ plans that keep these rules (src/plan.stet, src/home_alone.stet, src/spare_room.
 - A child with a ride is picked up before being dropped off, at the right places, on one run, by an
   approved driver.
 - They have one suitable seat throughout, and nobody else is in it during their ride.
+- A child who's off has no ride.
 - No ride is over its child's limit.
-- Siblings who travel together all go or all stay. They share a run and at least one drive on it,
-  and get in or out at one visit wherever they share a place.
+- Siblings who travel together all go or all stay, apart from any who are off. They share a run and at
+  least one drive on it, and get in or out at one visit wherever they share a place.
 - Nobody is picked up before they're ready, or dropped off before the gate opens or after they're
   due. Each adult has one run at most, in a car of their own that they may drive, from home to home
   within their hours, with time for each drive.
-- No child, with a ride or without, is at home with no adult for longer than their limit.
+- No child, with a ride, without one or off, is at home with no adult for longer than their limit.
 - A child who travels without siblings isn't left out if a run already makes their journey with a
   suitable seat free, or if an adult and a car with no run could take them straight there. Nor is
-  one who starts at home, if a driver is back from their run in time to do so. Groups of siblings,
-  and rides that need a detour, aren't covered by this check. If any child has a limit on time alone,
-  it covers only rides that keep every limit without moving another stop, and that don't sit through
-  a wait at home.
+  one who starts at home, if a driver is back from their run in time to do so. Children who are off,
+  groups of siblings, and rides that need a detour aren't covered by this check. If any child has a
+  limit on time alone, it covers only rides that keep every limit without moving another stop, and
+  that don't sit through a wait at home.
 
 ### Proved
 - **Reading** (src/household_file.stet). If a file is accepted, the plan is for the household that
   it describes: each child's drivers, seat, limits, places, times and siblings, and the cars, adults
   and timed drives. Each name means exactly one thing, and each group has at least two different
   children. The proof starts from the fields that the JSON library decoded.
-- **Missing rides are named** (src/report.stet, src/main.stet). If a child has no ride, the first
-  thing printed begins NOT ARRANGED, and has their name and where the ride is from and to. Unless
-  something fails, the exit code is 1 if a ride is missing, and 0 if none is.
+- **Who's off** (src/off_school.stet, src/report.stet, src/main.stet). The names after `--off` are
+  accepted exactly when each is a child's, and then just those children are off. They leave their
+  group of siblings, and nothing else about the household changes. The first thing printed has the
+  line "Off school today" with each of their names, and begins with it unless a ride is missing. They
+  have no ride in the old plan either, which is checked on every run.
+- **Missing rides are named** (src/report.stet, src/main.stet). If a child who isn't off has no ride,
+  the first thing printed begins NOT ARRANGED, and has their name and where the ride is from and to.
+  Unless something fails, the exit code is 1 if such a ride is missing, and 0 if none is.
 - **Drives to time are named** (src/slow_drives.stet, src/report.stet, src/main.stet). If a timed
   drive is slow, the first thing printed names every drive of the new runs that was timed in neither
   direction. The list that it's printed from has no others, and no pair of places twice. The drive
@@ -171,10 +196,14 @@ plans that keep these rules (src/plan.stet, src/home_alone.stet, src/spare_room.
   ones, given each old ride's driver and minutes. Working those out is only tested.
 
 ### Only tested
-- **The printed page,** apart from the naming of missing rides and drives to time. For generated
-  files, a test follows the printed runs as a driver would, and holds them to the safety and time
-  rules above. Others check the words of each reason, that only missing rides are listed, and each
-  figure in the table.
+- **The printed page,** apart from the naming of missing rides, those who are off and drives to time.
+  For generated files, a test follows the printed runs as a driver would, and holds them to the safety
+  and time rules above. Others check the words of each reason, that only missing rides are listed, and
+  each figure in the table.
+- **The rest of `--off`:** how the names are joined, the line's place after NOT ARRANGED, the error for
+  a wrong name, and that a child who's off is neither under NOT ARRANGED nor in the table. For
+  generated files, if those who are off have no limit on time alone, a test checks that the rest of
+  the page is the one for a file that they were cut out of.
 - **The rest of TIME THESE DRIVES:** its place, words, order and minutes, that it prints no other
   drives, and that it changes nothing else. For generated files, a test works the section out from
   the printed runs.
@@ -203,4 +232,5 @@ plans that keep these rules (src/plan.stet, src/home_alone.stet, src/spare_room.
   little driving, as trying every possible plan does. It isn't certain to, so "no plan was found"
   doesn't mean that none exists. With groups of up to eight siblings who could go by themselves, a
   test checks that the plan takes at least that many children. With limits on time alone, the search
-  does as well as trying every plan at every time in 200 more small households.
+  does as well as trying every plan at every time in 200 more small households, and in 200 with
+  children who are off.
