@@ -139,9 +139,13 @@ section doesn't affect the exit code.
   counts toward those children's ride limits, and not their time alone.
 
 ## What's proved, checked and tested
-All of this takes Python's drive times as true. It's proved that the command uses the times and
-estimates that Python gave, and only tested that the times include the drives that you timed. A proof
-covers the runs that finish: none says that the command can't panic or take too long.
+All of this takes the drive times and estimates as true. It's only tested that those reach the planner
+as Python gave them, and that they include the drives that you timed. No proof says that the command
+can't panic or take too long.
+
+Time at home with no adult is counted as [described above](#at-home-with-no-adult). So nothing here
+covers the minutes outside every adult's hours, or a child with no ride who doesn't start at home, even
+where the page says "never".
 
 ### Checked on every run
 The search isn't proved. Its plan is checked before it's printed, and the command stops with a panic
@@ -158,35 +162,39 @@ plans that keep these rules (src/plan.stet, src/home_alone.stet, src/spare_room.
   due. Each adult has one run at most, in a car of their own that they may drive, from home to home
   within their hours, with time for each drive.
 - No child, with a ride, without one or off, is at home with no adult for longer than their limit.
-- A child who travels without siblings isn't left out if a run already makes their journey with a
-  suitable seat free, or if an adult and a car with no run could take them straight there. Nor is
-  one who starts at home, if a driver is back from their run in time to do so. Children who are off,
-  groups of siblings, and rides that need a detour aren't covered by this check. If any child has a
-  limit on time alone, it covers only rides that keep every limit without moving another stop, and
-  that don't sit through a wait at home.
+- A child who needs a ride, and travels without siblings, isn't left out if:
+  - a run already makes their journey with a suitable seat free,
+  - an adult and a car with no run could take them straight there, or
+  - they start at home, and a driver is back from their run in time to take them straight there.
+
+  This doesn't cover rides that need a detour. If any child has a limit on time alone, it covers only
+  rides that keep every limit without moving another stop, and that don't sit through a wait at home.
 
 ### Proved
 - **Reading** (src/household_file.stet). If a file is accepted, the plan is for the household that
   it describes: each child's drivers, seat, limits, places, times and siblings, and the cars, adults
-  and timed drives. Each name means exactly one thing, and each group has at least two different
-  children. The proof starts from the fields that the JSON library decoded.
-- **Who's off** (src/off_school.stet, src/report.stet, src/main.stet). The names after `--off` are
-  accepted exactly when each is a child's, and then just those children are off. They leave their
-  group of siblings, and nothing else about the household changes. The first thing printed has the
-  line "Off school today" with each of their names, and begins with it unless a ride is missing. They
-  have no ride in the old plan either, which is checked on every run.
+  and timed drives. A name that refers to a place, car, adult or child matches exactly one, and each
+  group has at least two different children. The proof starts from the fields that the JSON library
+  decoded. Refusing any other repeated name, as for two seats in one car, is only tested.
+- **Who's off** (src/off_school.stet, src/report.stet, src/main.stet). Just the children named by
+  `--off` are off. They leave their group of siblings, and nothing else about the household changes.
+  The page has the line "Off school today" with each of their names, and begins with it unless a ride
+  is missing. That they have no ride in the old plan is checked on every run.
 - **Missing rides are named** (src/report.stet, src/main.stet). If a child who isn't off has no ride,
-  the first thing printed begins NOT ARRANGED, and has their name and where the ride is from and to.
+  the page begins NOT ARRANGED, and has their name and where the ride is from and to.
   Unless something fails, the exit code is 1 if such a ride is missing, and 0 if none is.
 - **Drives to time are named** (src/slow_drives.stet, src/report.stet, src/main.stet). If a timed
-  drive is slow, the first thing printed names every drive of the new runs that was timed in neither
-  direction. The list that it's printed from has no others, and no pair of places twice. The drive
-  that's chosen for "You timed" is the one furthest above its estimate, or the first that ties.
-- **The reason that's chosen is true** (src/obstacles.stet), when it says that there's no driver, no
-  seat or no driver for all the siblings, that going straight there is too long or too late or fits
-  nobody's hours, that a sibling couldn't go alone, or that siblings could go separately. With no
-  driver, no seat or no shared driver, no plan at all could take the child. "Could go if others
-  stayed behind" and "no run was found" rest on the search, and are only tested.
+  drive is slow, the page names every drive of the new runs that was timed in neither direction. The
+  list that it's printed from has no others, and no pair of places twice. The drive that's chosen for
+  "You timed" is the one furthest above its estimate, or the first that ties.
+- **The reason for a missing ride** (src/obstacles.stet). These reasons are true when they're chosen:
+  - There's no driver, no seat, or no one driver for all the siblings. No plan could take the child.
+  - Going straight there is too long or too late, or fits nobody's hours.
+  - A sibling couldn't be driven straight there, even alone.
+
+  For "could go separately", it's proved only that each sibling could go if nobody else needed a ride
+  and there were no limits on time alone. Parting them may still leave one without a ride. "Could go
+  if others stayed behind" and "no run was found" rest on the search, and are only tested.
 - **The time alone** (src/home_alone.stet). The total and the stretches that are worked out for a
   child are exactly their minutes at home with no adult, in order, with those that touch joined.
   Printing them is only tested.
@@ -200,10 +208,10 @@ plans that keep these rules (src/plan.stet, src/home_alone.stet, src/spare_room.
   For generated files, a test follows the printed runs as a driver would, and holds them to the safety
   and time rules above. Others check the words of each reason, that only missing rides are listed, and
   each figure in the table.
-- **The rest of `--off`:** how the names are joined, the line's place after NOT ARRANGED, the error for
-  a wrong name, and that a child who's off is neither under NOT ARRANGED nor in the table. For
-  generated files, if those who are off have no limit on time alone, a test checks that the rest of
-  the page is the one for a file that they were cut out of.
+- **The rest of `--off`:** that a wrong name stops the command with an error, how the names are joined,
+  the line's place after NOT ARRANGED, and that a child who's off is neither under NOT ARRANGED nor in
+  the table. For generated files, if those who are off have no limit on time alone, a test checks that
+  the rest of the page is the one for a file that they were cut out of.
 - **The rest of TIME THESE DRIVES:** its place, words, order and minutes, that it prints no other
   drives, and that it changes nothing else. For generated files, a test works the section out from
   the printed runs.
