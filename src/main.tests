@@ -74,6 +74,13 @@ test "no child is left at home with no adult for longer than their limit" with s
   })
 }
 
+test "time at home between the adults' hours is listed, but not counted" with scenarios {
+  (name, arguments) = each(("gap", "family.json"), ("two_gaps", "family.json --off Jordan"))
+  run_on(home_alone_example("{name}.json"), arguments, ran => {
+    expect ran == CommandResult { stdout: home_alone_example("{name}.out") }
+  })
+}
+
 test "a bad limit on time alone is refused" with scenarios {
   bad = home_alone_example("waits_less.json").replace(`alone_minutes": 5`, `alone_minutes": -1`)
   run_on(bad, "family.json", ran => {
