@@ -34,6 +34,21 @@ pub spec fn is_counted(house: Household, minute: Int) -> Bool {
   any adult in house.adults { adult.free_from <= minute < adult.back_by }
 }
 
+// From the start of the first adult's hours to the end of the last's.
+spec fn is_in_the_morning(house: Household, minute: Int) -> Bool {
+  house.adults.any(adult => adult.free_from <= minute)
+    and house.adults.any(adult => minute < adult.back_by)
+}
+
+// At some time in the morning the child is at home and no adult is, whether or not that counts.
+pub spec fn is_ever_left(house: Household, runs: [Run], who: Int, ride: Ride?) -> Bool {
+  any minute in 0..minutes_per_day {
+    is_in_the_morning(house, minute)
+      and is_at_home(house, runs, who, ride, minute)
+      and every adult in 0..house.adults.size { not is_in(house, runs, adult, minute) }
+  }
+}
+
 pub spec fn is_at_home(house: Household, runs: [Run], who: Int, entry: Ride?, minute: Int) -> Bool {
   child = house.children.get(who) else return false
   ride = entry else return child.from == house.home

@@ -201,7 +201,8 @@ test "if the timed drives can't be estimated, nothing is planned" with scenarios
 test "from any file to its page, every rule is kept" (seed: Int, size: u8) with scenarios {
   set_time_limit(120s)
   unlimited = samples.of_any_kind(seed, Int(size % 13))
-  morning = each(unlimited, samples.with_limits(unlimited, seed, 60))
+  limited = samples.with_limits(unlimited, seed, 60)
+  morning = each(unlimited, limited, samples.with_gaps(limited, seed))
   run_on(samples.as_file(morning.house), "family.json --rounds 10", ran => {
     taken = page.expect_safe_runs(morning, ran.stdout)
     for who, child in morning.house.children {
@@ -236,7 +237,8 @@ fn off_section(morning: Morning, ran: CommandResult) -> (Size, Text) {
 
 test "with some children off, every rule is still kept" (seed: Int, size: u8) with scenarios {
   set_time_limit(120s)
-  usual = samples.with_limits(samples.of_any_kind(seed, 1 + Int(size % 12)), seed, 60)
+  limited = samples.with_limits(samples.of_any_kind(seed, 1 + Int(size % 12)), seed, 60)
+  usual = each(limited, samples.with_gaps(limited, seed))
   morning = samples.with_some_off(usual, seed)
   arguments = "family.json --rounds 10 {off_arguments(morning)}"
   run_on(samples.as_file(usual.house), arguments, ran => {

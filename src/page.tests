@@ -84,26 +84,35 @@ pub fn times_alone(morning: Morning, page: Str) -> Text {
   var section = ""
   for child in house.children {
     limit = child.home_alone_limit else continue
-    alone = minutes_alone(morning, page, child)
+    (alone, in_gaps) = minutes_alone(morning, page, child)
     expect alone.size <= limit
 
-    starts = alone.filter(minute => not alone.has(minute - 1))
-    ends = alone.filter(minute => not alone.has(minute + 1))
-    stretches =
-      List.filled_by(starts.size, at => "{clock.show(starts[at])} to {clock.show(ends[at] + 1)}")
     section.add(
       "  {child.name}: " + match alone.size {
-        0 => "never\n"
-        1 => "1 minute of the {limit} allowed ({stretches[0]})\n"
-        else => "{alone.size} minutes of the {limit} allowed ({stretches.join(", ")})\n"
+        0 => if in_gaps.is_empty() { "never\n" } else { "0 minutes of the {limit} allowed\n" }
+        1 => "1 minute of the {limit} allowed ({stretches(alone)})\n"
+        else => "{alone.size} minutes of the {limit} allowed ({stretches(alone)})\n"
       }
     )
+
+    if not in_gaps.is_empty() {
+      section.add("    Also alone between the adults' hours, which isn't counted: ")
+      section.add("{stretches(in_gaps)}\n")
+    }
   }
 
   if section.is_empty() { "" } else { "At home with no adult\n" + section }
 }
 
-fn minutes_alone(morning: Morning, page: Str, child: Child) -> List<Int> {
+fn stretches(minutes: [Int]) -> Text {
+  starts = minutes.filter(minute => not minutes.has(minute - 1))
+  ends = minutes.filter(minute => not minutes.has(minute + 1))
+  List.filled_by(starts.size, at => "{clock.show(starts[at])} to {clock.show(ends[at] + 1)}")
+    .join(", ")
+}
+
+// Returns the minutes that count, and those in gaps between the adults' hours.
+fn minutes_alone(morning: Morning, page: Str, child: Child) -> (List<Int>, List<Int>) {
   house = morning.house
   var counted = Set<Int>(), minded = Set<Int>()
   var (arrives, leaves) = (if child.from == house.home { 0 } else { 1440 }, 1440)
@@ -129,7 +138,11 @@ fn minutes_alone(morning: Morning, page: Str, child: Child) -> List<Int> {
     }
   }
 
-  counted.difference(minded).keys().filter(minute => arrives <= minute < leaves).sorted()
+  first = house.adults.map(adult => adult.free_from).min() else 0
+  last = house.adults.map(adult => adult.back_by).max() else 0
+  alone = List.filled_by(last - first, at => first + at)
+    .filter(minute => arrives <= minute < leaves and not minded.has(minute))
+  (alone.filter(minute => counted.has(minute)), alone.filter(minute => not counted.has(minute)))
 }
 
 fn read_rows(morning: Morning, lines: [Text]) -> List<Row> {

@@ -2,7 +2,7 @@
 // school, any drives to time, and the time that children are at home with no adult.
 import unicode
 import ./clock
-import ./home_alone
+import ./home_alone { Stretch }
 import ./household { Household }
 import ./morning { Morning }
 import ./obstacles
@@ -124,22 +124,30 @@ fn describe_runs(plan: Plan) -> Text {
 }
 
 fn times_alone(plan: Plan) -> Text {
-  house = plan.morning.house
   var text = "At home with no adult\n"
-  for who, child in house.children {
+  for who, child in plan.morning.house.children {
     limit = child.home_alone_limit else continue
-    total = home_alone.total(house, plan.runs, who, plan.rides[who])
-    if total == 0 {
-      text.add("  {child.name}: never\n")
-      continue
-    }
-
-    stretches = home_alone.stretches(house, plan.runs, who, plan.rides[who])
-      .map(stretch => "{clock.show(stretch.from)} to {clock.show(stretch.until)}")
-    text.add("  {child.name}: {minutes(total)} of the {limit} allowed ({stretches.join(", ")})\n")
+    text.add("  {child.name}: {time_alone(plan, who, limit) else "never"}\n")
   }
 
   text
+}
+
+// Returns none just if the child is never left.
+fn time_alone(plan: Plan, who: Size, limit: Int) -> Text? {
+  claim (result is not none)
+    == home_alone.is_ever_left(plan.morning.house, plan.runs, who, plan.rides[who])
+
+  house = plan.morning.house
+  counted = home_alone.stretches(house, plan.runs, who, plan.rides[who])
+  if counted.is_empty() { return none }
+
+  total = home_alone.total(house, plan.runs, who, plan.rides[who])
+  "{minutes(total)} of the {limit} allowed ({describe_stretches(counted)})"
+}
+
+fn describe_stretches(stretches: [Stretch]) -> Text {
+  stretches.map(stretch => "{clock.show(stretch.from)} to {clock.show(stretch.until)}").join(", ")
 }
 
 pub fn minutes(count: Int) -> Text { count.with_noun("minute") }

@@ -190,6 +190,20 @@ pub fn with_limits(take morning: Morning, seed: Int, longest: Size) -> Morning {
   morning
 }
 
+// Cuts each adult's hours short, and adds two who only stay in, so that there are often gaps.
+pub fn with_gaps(take morning: Morning, seed: Int) -> Morning {
+  var rng = random.new(seed)
+  usual = copy morning.house.adults[0]
+  for name in ["Di", "Ed"] { morning.house.adults.push(Adult { ..usual, name, cars: [] }) }
+  for edit adult in morning.house.adults {
+    adult.free_from = rng.between(adult.free_from, adult.back_by)
+    longest = if adult.cars.is_empty() { 5 } else { 60 }
+    adult.back_by = min(adult.back_by, adult.free_from + rng.between(0, longest))
+  }
+
+  morning
+}
+
 // Has one child off school, if there are any, and often some others.
 pub fn with_some_off(take morning: Morning, seed: Int) -> Morning {
   var rng = random.new(seed), names = morning.house.children.map(rider => rider.name)
