@@ -25,7 +25,8 @@ None.
     rides are still named first.
 12. If the printed runs are followed, no child is at home with no adult for more minutes in total than
     their `home_alone_minutes`, whether they have a ride, have none or are off. The page gives their
-    true minutes. No other rule is bent for this.
+    true minutes, and doesn't say "never" of a child who's at home in a gap between the adults' hours.
+    No other rule is bent for this.
 13. A file with no `home_alone_minutes` is planned and printed as if there were no such field, and as
     quickly.
 14. Without `--off`, the page and the exit code are as if there were no such option, and come as quickly.

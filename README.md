@@ -99,7 +99,8 @@ that they're at home with no adult. Without it, that child has no limit.
 - An adult is in from `free_from` to `back_by`, except while their run takes them out. To add someone
   who only stays in, list them as an adult with `"cars": []`.
 - **Minutes outside every adult's hours aren't counted.** If you're both free from 07:15 to 09:30,
-  the plan says nothing about who is at home before or after that.
+  the plan says nothing about who is at home before or after that. A gap between one adult's hours and
+  the next's isn't counted either, but it's listed for each child with a limit who's at home in it.
 
 The limits come before taking more children. A child may leave on an earlier trip, or a trip may wait
 for the other adult, but only as long as a limit needs. An adult with an empty car waits at home, and
@@ -110,6 +111,8 @@ limit:
 At home with no adult
   Leo: never
   Jordan: 59 minutes of the 60 allowed (07:57 to 08:36, 08:45 to 09:05)
+  Kai: 0 minutes of the 10 allowed
+    Also alone between the adults' hours, which isn't counted: 09:10 to 09:20
 ```
 If more children could go with the limits ignored, NOT ARRANGED ends with a line such as "With another
 adult at home, 2 children could go instead of 1." The limits that the old plan breaks are listed with
@@ -144,8 +147,8 @@ as Python gave them, and that they include the drives that you timed. No proof s
 can't panic or take too long.
 
 Time at home with no adult is counted as [described above](#at-home-with-no-adult). So nothing here
-covers the minutes outside every adult's hours, or a child with no ride who doesn't start at home, even
-where the page says "never".
+covers the minutes before the first adult's hours or after the last's, or a child with no ride who
+doesn't start at home, even where the page says "never". No limit covers a gap between the adults' hours.
 
 ### Checked on every run
 The search isn't proved. Its plan is checked before it's printed, and the command stops with a panic
@@ -195,9 +198,10 @@ plans that keep these rules (src/plan.stet, src/home_alone.stet, src/spare_room.
   For "could go separately", it's proved only that each sibling could go if nobody else needed a ride
   and there were no limits on time alone. Parting them may still leave one without a ride. "Could go
   if others stayed behind" and "no run was found" rest on the search, and are only tested.
-- **The time alone** (src/home_alone.stet). The total and the stretches that are worked out for a
-  child are exactly their minutes at home with no adult, in order, with those that touch joined.
-  Printing them is only tested.
+- **The time alone** (src/home_alone.stet, src/report.stet). The total and the stretches that are
+  worked out for a child are exactly their minutes at home with no adult, in order, with those that
+  touch joined. So are their stretches in gaps between the adults' hours. A child is found to be never
+  alone just if an adult is in whenever they're at home, gaps included. Printing all that is only tested.
 - **The totals** (src/comparison.stet). The new plan's driving is the sum of its drives, each ride
   is its drop-off's time less its pickup's, and "All rides" adds up just the children in both plans.
 - **The old plan's long rides and wrong drivers** (src/old_plan.stet) are all found, with no false

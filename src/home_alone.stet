@@ -40,6 +40,13 @@ spec fn is_in_the_morning(house: Household, minute: Int) -> Bool {
     and house.adults.any(adult => minute < adult.back_by)
 }
 
+// A gap is a time in the morning that's in no adult's hours. It doesn't count toward a limit.
+pub spec fn is_in_gap(house: Household, runs: [Run], who: Int, ride: Ride?, minute: Int) -> Bool {
+  is_in_the_morning(house, minute)
+    and not is_counted(house, minute)
+    and is_at_home(house, runs, who, ride, minute)
+}
+
 // At some time in the morning the child is at home and no adult is, whether or not that counts.
 pub spec fn is_ever_left(house: Household, runs: [Run], who: Int, ride: Ride?) -> Bool {
   any minute in 0..minutes_per_day {
@@ -100,19 +107,39 @@ pub fn total(house: Household, runs: [Run], who: Size, ride: Ride?) -> Int {
   count
 }
 
-// Lists the child's minutes alone in order, joining those that touch.
-pub fn stretches(house: Household, runs: [Run], who: Size, ride: Ride?) -> List<Stretch> {
-  claim every minute in 0..minutes_per_day {
-    is_alone(house, runs, who, ride, minute)
-      == any stretch in result { stretch.from <= minute < stretch.until }
+// The stretches have just these minutes of the day, in order, with those that touch joined.
+spec fn cover_just(found: [Stretch], is_wanted: fn(Minute) -> Bool) -> Bool {
+  every minute in 0..minutes_per_day {
+    is_wanted(minute) == any stretch in found { stretch.from <= minute < stretch.until }
   }
+    and every stretch in found { 0 <= stretch.from < stretch.until < minutes_per_day }
+    and every at in 1..found.size { found[at - 1].until < found[at].from }
+}
 
-  claim every stretch in result { 0 <= stretch.from < stretch.until < minutes_per_day }
-  claim every at in 1..result.size { result[at - 1].until < result[at].from }
+// Lists the child's time alone that counts toward their limit.
+pub fn stretches(house: Household, runs: [Run], who: Size, ride: Ride?) -> List<Stretch> {
+  claim cover_just(result, minute => is_alone(house, runs, who, ride, minute))
 
+  stretches_where(minute => check_alone(house, runs, who, ride, minute))
+}
+
+// Lists the child's time at home between the adults' hours.
+pub fn in_gaps(house: Household, runs: [Run], who: Size, ride: Ride?) -> List<Stretch> {
+  claim cover_just(result, minute => is_in_gap(house, runs, who, ride, minute))
+
+  first = house.adults.map(adult => adult.free_from).min() else return []
+  last = house.adults.map(adult => adult.back_by).max() else return []
+  stretches_where(minute => {
+    first <= minute < last
+      and not check_counted(house, minute)
+      and check_at_home(house, runs, who, ride, minute)
+  })
+}
+
+inline fn stretches_where(is_wanted: fn(Minute) -> Bool) -> List<Stretch> {
   var found = List<Stretch>()
   for minute in 0..minutes_per_day {
-    if not check_alone(house, runs, who, ride, minute) { continue }
+    if not is_wanted(minute) { continue }
     if found.last()?.until == minute {
       found[found.size - 1].until += 1
     } else {

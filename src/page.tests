@@ -107,7 +107,8 @@ pub fn times_alone(morning: Morning, page: Str) -> Text {
 fn stretches(minutes: [Int]) -> Text {
   starts = minutes.filter(minute => not minutes.has(minute - 1))
   ends = minutes.filter(minute => not minutes.has(minute + 1))
-  List.filled_by(starts.size, at => "{clock.show(starts[at])} to {clock.show(ends[at] + 1)}")
+  List
+    .filled_by(starts.size, at => "{clock.show(starts[at])} to {clock.show(ends[at] + 1)}")
     .join(", ")
 }
 
@@ -140,7 +141,8 @@ fn minutes_alone(morning: Morning, page: Str, child: Child) -> (List<Int>, List<
 
   first = house.adults.map(adult => adult.free_from).min() else 0
   last = house.adults.map(adult => adult.back_by).max() else 0
-  alone = List.filled_by(last - first, at => first + at)
+  alone = List
+    .filled_by(last - first, at => first + at)
     .filter(minute => arrives <= minute < leaves and not minded.has(minute))
   (alone.filter(minute => counted.has(minute)), alone.filter(minute => not counted.has(minute)))
 }

@@ -140,10 +140,18 @@ fn time_alone(plan: Plan, who: Size, limit: Int) -> Text? {
 
   house = plan.morning.house
   counted = home_alone.stretches(house, plan.runs, who, plan.rides[who])
-  if counted.is_empty() { return none }
+  in_gaps = home_alone.in_gaps(house, plan.runs, who, plan.rides[who])
+  if counted.is_empty() and in_gaps.is_empty() { return none }
 
   total = home_alone.total(house, plan.runs, who, plan.rides[who])
-  "{minutes(total)} of the {limit} allowed ({describe_stretches(counted)})"
+  var text = "{minutes(total)} of the {limit} allowed"
+  if not counted.is_empty() { text.add(" ({describe_stretches(counted)})") }
+  if not in_gaps.is_empty() {
+    text.add("\n    Also alone between the adults' hours, which isn't counted: ")
+    text.add(describe_stretches(in_gaps))
+  }
+
+  text
 }
 
 fn describe_stretches(stretches: [Stretch]) -> Text {
