@@ -10,6 +10,7 @@ const family_plan: Str = embed "../examples/family.out"
 const slow_examples = embed "../examples/slow_drives/"
 const home_alone_examples = embed "../examples/home_alone/"
 const off_examples = embed "../examples/off_school/"
+const reason_examples = embed "../examples/reasons/"
 
 // Runs the command where family.json holds this text.
 fn run_on(household: Str, arguments: Str, check: fn(CommandResult)) {
@@ -115,6 +116,18 @@ test "everyone may be off" with scenarios {
   arguments = "family.json --off Kai --off Amara --off Jordan --off Leo --off Mia"
   run_on(off_example("one.json"), arguments, ran => {
     expect ran == CommandResult { stdout: off_example("everyone.out") }
+  })
+}
+
+fn reason_example(file: Str) -> Text {
+  (_, contents) =
+    reason_examples.first_where(((name, _)) => name == file) else panic("no such file")
+  contents.utf8_lossy()
+}
+
+test "siblings with no run together aren't promised one apart" with scenarios {
+  run_on(reason_example("not_together.json"), "family.json", ran => {
+    expect ran == CommandResult { exit_code: 1, stdout: reason_example("not_together.out") }
   })
 }
 
