@@ -1,4 +1,5 @@
 import ./household { Child }
+import ./model
 import ./off_school
 import ./planner
 import ./samples { along_a_road, at, child }
@@ -154,6 +155,31 @@ test "each reason is put in its own words" {
     == "Mia and Leo could go separately, but no run was found that takes them together"
   expect reason_for_mia([mia, leo], true)
     == "Mia and Leo could go if others stayed behind, but no plan was found for everyone"
+}
+
+// Takes each reason at its word: it leaves the others behind, and tries every plan for the rest.
+test "children are only told that they could go if there's a plan that takes them all" {
+  set_time_limit(120s)
+  var promises = 0
+  for seed in 0..600 {
+    morning = samples.brief(seed, 2 + seed % 3)
+    for who, rider in morning.house.children {
+      reason = explain(morning, who)
+      if not reason.contains("could go") { continue }
+
+      var only_them = copy morning
+      only_them.house.children.retain(other => other.party == rider.party)
+      if reason.contains("separately") {
+        for number, edit sibling in only_them.house.children { sibling.party = number }
+      }
+
+      (left_out, _) = model.best_possible(only_them)
+      expect (seed, reason, left_out) == (seed, reason, 0)
+      if only_them.house.children.size > 1 { promises += 1 }
+    }
+  }
+
+  expect promises > 50
 }
 
 // The proof doesn't say that nobody else is named, or what follows each name.
