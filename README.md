@@ -195,9 +195,7 @@ plans that keep these rules (src/plan.stet, src/home_alone.stet, src/spare_room.
   - Going straight there is too long or too late, or fits nobody's hours.
   - A sibling couldn't be driven straight there, even alone.
 
-  For "could go separately", it's proved only that each sibling could go if nobody else needed a ride
-  and there were no limits on time alone. Parting them may still leave one without a ride. "Could go
-  if others stayed behind" and "no run was found" rest on the search, and are only tested.
+  "Could go if others stayed behind" and "No run was found" rest on the search, and are only tested.
 - **The time alone** (src/home_alone.stet, src/report.stet). The total and the stretches that are
   worked out for a child are exactly their minutes at home with no adult, in order, with those that
   touch joined. So are their stretches in gaps between the adults' hours. A child is found to be never

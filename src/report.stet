@@ -273,7 +273,7 @@ fn explain(morning: Morning, who: Size) -> Text {
     :no_driver_free => "No approved driver with a suitable car is free for long enough at that time"
     :sibling(other) => "{child.name} travels with {children[other].name}, who can't be taken"
     :no_shared_driver => "{party} travel together, and no one driver is approved for each of them"
-    :not_together => "{party} could go separately, but no run was found that takes them together"
+    :not_together => "No run was found that takes {party} together"
     :crowded_out => {
       minded = if morning.house.has_home_alone_limit() { " with an adult" } else { "" }
       "{party} could go if others stayed behind{minded}, but no plan was found for everyone"

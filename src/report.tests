@@ -152,7 +152,7 @@ test "each reason is put in its own words" {
   expect reason_for_mia([Child { ..mia, drivers: [0] }, leo], true)
     == "Mia and Leo travel together, and no one driver is approved for each of them"
   expect reason_for_mia([Child { ..mia, seat_kind: "toddler" }, leo], true)
-    == "Mia and Leo could go separately, but no run was found that takes them together"
+    == "No run was found that takes Mia and Leo together"
   expect reason_for_mia([mia, leo], true)
     == "Mia and Leo could go if others stayed behind, but no plan was found for everyone"
 }
@@ -169,10 +169,6 @@ test "children are only told that they could go if there's a plan that takes the
 
       var only_them = copy morning
       only_them.house.children.retain(other => other.party == rider.party)
-      if reason.contains("separately") {
-        for number, edit sibling in only_them.house.children { sibling.party = number }
-      }
-
       (left_out, _) = model.best_possible(only_them)
       expect (seed, reason, left_out) == (seed, reason, 0)
       if only_them.house.children.size > 1 { promises += 1 }
