@@ -131,6 +131,13 @@ test "siblings with no run together aren't promised one apart" with scenarios {
   })
 }
 
+test "siblings are told when it's their own limits on time alone that stop them" with scenarios {
+  (name, arguments) = each(("own_limits", "family.json"), ("others_limit", "family.json --off Kai"))
+  run_on(reason_example("{name}.json"), arguments, ran => {
+    expect ran == CommandResult { exit_code: 1, stdout: reason_example("{name}.out") }
+  })
+}
+
 test "a name that isn't a child's is refused" with scenarios {
   name = each("Noah", "Ruth")
   run_on(off_example("one.json"), "family.json --off Kai --off {name}", ran => {
