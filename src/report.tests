@@ -157,19 +157,26 @@ test "each reason is put in its own words" {
     == "Mia and Leo could go if others stayed behind, but no plan was found for everyone"
 }
 
-// Takes each reason at its word: it leaves the others behind, and tries every plan for the rest.
+// Takes each reason at its word: it leaves the others behind with an adult, and tries every plan at
+// every time for the rest.
 test "children are only told that they could go if there's a plan that takes them all" {
   set_time_limit(120s)
   var promises = 0
-  for seed in 0..600 {
-    morning = samples.brief(seed, 2 + seed % 3)
+  for seed in 0..1200 {
+    count = 2 + seed % 3
+    morning = if seed < 600 {
+      samples.brief(seed, count)
+    } else {
+      samples.brief_with_siblings(seed, count)
+    }
+
     for who, rider in morning.house.children {
       reason = explain(morning, who)
       if not reason.contains("could go") { continue }
 
       var only_them = copy morning
       only_them.house.children.retain(other => other.party == rider.party)
-      (left_out, _) = model.best_possible(only_them)
+      (left_out, _) = model.best_within_limits(only_them)
       expect (seed, reason, left_out) == (seed, reason, 0)
       if only_them.house.children.size > 1 { promises += 1 }
     }

@@ -248,6 +248,22 @@ pub fn brief(seed: Int, child_count: Size) -> Morning {
   with_limits(morning, Int(rng.below(1 << 30)), 5)
 }
 
+// Makes the first two children siblings, and often has one stay at home, or come back to it, while
+// the only adult who's free drives the other.
+pub fn brief_with_siblings(seed: Int, child_count: Size) -> Morning {
+  var rng = random.new(seed), morning = brief(seed, child_count)
+  edit house = morning.house
+  house.children[1].party = house.children[0].party
+  if rng.chance(0.5) { return morning }
+
+  house.adults[1].back_by = rng.between(house.adults[1].free_from, at(8, 10))
+  house.cars[0] = car("the van", List.filled(3, "belt booster toddler"))
+  for edit rider in house.children[..2] { (rider.drivers, rider.ride_limit) = ([0, 1], 9) }
+  (house.children[0].from, house.children[0].to) = if rng.chance(0.5) { (0, 1) } else { (1, 0) }
+  (house.children[1].from, house.children[1].to) = (rng.between(1, 2), 3)
+  morning
+}
+
 // Shares most of a brief morning's children between Ann and Bob. The runs are in about the order of
 // the children's times, and any seat will do, so that many of them can be driven.
 pub fn brief_runs(seed: Int) -> (Morning, List<List<Event>>) {
