@@ -49,7 +49,8 @@ None.
   did too, and the limits that it breaks follow its other faults, in the file's order.
 - If the plan that's found with the limits ignored can keep them by waiting, it's the one that's used.
 - When any child has a limit, a child who's crowded out "could go if others stayed behind with an
-  adult". Each reason is chosen with the limits ignored.
+  adult". Siblings aren't told so if no run is found that takes them with nobody else riding and only
+  their own limits counting. Those limits are then the reason. Every other reason ignores the limits.
 - `"home_alone_minutes": null` means no limit, as `"from": null` means home.
 - A child who's off counts as one with no ride: at home all morning if their ride starts there, and
   otherwise never. Their limit binds the new plan, and the old plan is measured against it too.

@@ -114,7 +114,8 @@ At home with no adult
   Kai: 0 minutes of the 10 allowed
     Also alone between the adults' hours, which isn't counted: 09:10 to 09:20
 ```
-If more children could go with the limits ignored, NOT ARRANGED ends with a line such as "With another
+Siblings whose own limits stop them, even with nobody else riding, are told that no run was found
+"within their limits on time alone". If more children could go with the limits ignored, NOT ARRANGED ends with a line such as "With another
 adult at home, 2 children could go instead of 1." The limits that the old plan breaks are listed with
 its other faults. [examples/home_alone/](examples/home_alone) has some files and their pages.
 
@@ -233,7 +234,8 @@ plans that keep these rules (src/plan.stet, src/home_alone.stet, src/spare_room.
   for one child or two siblings, in households of up to six. The search may then also have to try
   each order of siblings at home, so the sizes above aren't promised for a run that has a child aboard
   when it calls there.
-- **Which reason is given,** against trying every order of stops, in 600 households.
+- **Which reason is given,** against trying every order of stops, in 600 households, and every time too
+  in 600 with limits on time alone. In 1,200, whoever "could go" has a plan that takes them.
 - **The old plan's driving, ride times, seats and split siblings,** against a model, for the
   stand-in's plans and for random ones. Its times aren't checked against gates or adults' hours when
   the command runs, so a late arrival wouldn't be listed.

@@ -33,7 +33,18 @@ pub fn Judge.allows(
 
   var drivers = others.map(other => Errands.of(morning, other, other.leeway(morning)))
   drivers.push(Errands.of(morning, route, route.leeway(morning)))
-  question = Question { drivers, staying_limit: minding.limit_of_staying(morning.house, staying) }
+  staying_limit = minding.limit_of_staying(morning.house, staying)
+  @answer(morning, Question { drivers, staying_limit })
+}
+
+// Says whether the route could be timed if there were no other, and only its riders' limits
+// counted.
+pub fn Judge.allows_by_itself(edit self, morning: Morning, route: Route) -> Bool {
+  errands = Errands.of(morning, route, route.leeway(morning))
+  @answer(morning, Question { drivers: [errands], staying_limit: minding.no_limit })
+}
+
+fn Judge.answer(edit self, morning: Morning, take question: Question) -> Bool {
   if @answers.get(question) is some(known) { return known }
 
   if @answers.size == most_answers { @answers.clear() }

@@ -10,7 +10,7 @@ import ./route { Route }
 import ./timetable { Leeway }
 
 // No morning is long enough to break this one.
-const no_limit = minutes_per_day
+pub const no_limit = minutes_per_day
 
 // The work that a caller will still wait for, in comparisons of one way with another.
 pub data Patience { left: Int = Int.max_value() }

@@ -1,5 +1,7 @@
 // Works out why a child has no ride, by trying them with everyone else left at home.
 import ./household { Household }
+import ./judge { Judge }
+import ./minding { Patience }
 import ./morning { Morning }
 import ./plan { Plan }
 import ./route { Crew, Route }
@@ -14,6 +16,7 @@ pub type Obstacle =
   | sibling(child: Size)  // This sibling couldn't go even alone.
   | no_shared_driver  // Each sibling could go alone, but nobody is approved for them all.
   | not_together  // Each sibling could go alone, but no run was found for them all.
+  | own_limits  // Every run that was found for the siblings leaves one of them alone too long.
   | crowded_out  // They could go, but no plan was found that takes the others too.
 
 // What each obstacle tells the family. Whether a run "was found" rests on the search, so that part
@@ -39,6 +42,9 @@ pub spec fn is_true_of(morning: Morning, who: Int, obstacle: Obstacle) -> Bool {
     }
     :not_together => every other in 0..house.children.size {
       if are_siblings(house, who, other) { could_go_alone(morning, other) }
+    }
+    :own_limits => any other, sibling in house.children {
+      are_siblings(house, who, other) and sibling.home_alone_limit is not none
     }
     :crowded_out => true
   }
@@ -85,13 +91,20 @@ pub fn obstacle_for(morning: Morning, who: Size) -> Obstacle {
 
   // This comes first, since a child who couldn't go alone may fit by way of a sibling's school.
   party = party_of(morning, who)
-  if fits_an_empty_car(morning, who, party) { return :crowded_out }
+  children = morning.house.children
+  if fits_an_empty_car(morning, who, party, route.any_route) {
+    if party.all(other => children[other].home_alone_limit is none) { return :crowded_out }
+
+    var judge = Judge(true, Patience {})
+    fits = fits_an_empty_car(morning, who, party, run => judge.allows_by_itself(morning, run))
+    return if fits { :crowded_out } else { :own_limits }
+  }
+
   if obstacle_alone(morning, who) is some(own) { return own }
   if party.first_where(other => obstacle_alone(morning, other) is not none) is some(other) {
     return :sibling(other)
   }
 
-  children = morning.house.children
   has_shared_driver =
     children[who].drivers.any(adult => party.all(other => children[other].drivers.has(adult)))
   if has_shared_driver { :not_together } else { :no_shared_driver }
@@ -149,9 +162,14 @@ fn crews_for(morning: Morning, who: Size) -> List<Crew> {
   crews
 }
 
-fn fits_an_empty_car(morning: Morning, who: Size, party: [Size]) -> Bool {
+fn fits_an_empty_car(
+  morning: Morning,
+  who: Size,
+  party: [Size],
+  allows: fn(Route) -> Bool,
+) -> Bool {
   crews_for(morning, who).any(crew => {
-    Route.empty(crew).with_party_anywhere(morning, party) is not none
+    Route.empty(crew).with_party_anywhere(morning, party, allows) is not none
   })
 }
 

@@ -52,7 +52,13 @@ fn model_obstacle(morning: Morning, who: Size) -> Obstacle {
   house = morning.house
   rider = house.children[who]
   party = model.party_of(morning, who)
-  if could_go(morning, party) { return :crowded_out }
+  if could_go(morning, party) {
+    if party.size == 1 or not house.has_home_alone_limit() { return :crowded_out }
+
+    var only_them = copy morning
+    only_them.house.children.retain(other => other.party == rider.party)
+    return if model.best_within_limits(only_them).0 == 0 { :crowded_out } else { :own_limits }
+  }
 
   cars = rider.drivers.flat_map(adult => house.adults[adult].cars)
   kinds = cars.flat_map(car => house.cars[car].seats).flat_map(seat => seat.fits)
@@ -84,6 +90,23 @@ test "each reason is the one that trying every plan gives" {
   }
 
   expect kinds_seen.size == 9
+}
+
+test "so it is with limits on time alone, of which only the siblings' own count" {
+  set_time_limit(120s)
+  var held_back = 0
+  for seed in 0..600 {
+    everyone = samples.brief_with_siblings(seed, 2 + seed % 3)
+    morning = if seed % 4 == 0 { samples.with_some_off(everyone, seed) } else { everyone }
+    for who, rider in morning.house.children {
+      if rider.is_off { continue }
+      reason = obstacle_for(morning, who)
+      expect (seed, who, reason) == (seed, who, model_obstacle(morning, who))
+      if reason is :own_limits { held_back += 1 }
+    }
+  }
+
+  expect held_back > 10
 }
 
 // The last child can't wait for any other stop, so the car has to start with the far school.

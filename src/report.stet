@@ -274,6 +274,7 @@ fn explain(morning: Morning, who: Size) -> Text {
     :sibling(other) => "{child.name} travels with {children[other].name}, who can't be taken"
     :no_shared_driver => "{party} travel together, and no one driver is approved for each of them"
     :not_together => "No run was found that takes {party} together"
+    :own_limits => "No run was found that takes {party} together within their limits on time alone"
     :crowded_out => {
       minded = if morning.house.has_home_alone_limit() { " with an adult" } else { "" }
       "{party} could go if others stayed behind{minded}, but no plan was found for everyone"
