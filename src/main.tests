@@ -138,6 +138,13 @@ test "siblings are told when it's their own limits on time alone that stop them"
   })
 }
 
+test "the old plan isn't blamed for a seat that one child leaves as another gets in"
+    with scenarios {
+  run_on(reason_example("seat_handed_on.json"), "family.json", ran => {
+    expect ran == CommandResult { stdout: reason_example("seat_handed_on.out") }
+  })
+}
+
 test "a name that isn't a child's is refused" with scenarios {
   name = each("Noah", "Ruth")
   run_on(off_example("one.json"), "family.json --off Kai --off {name}", ran => {
