@@ -2,6 +2,7 @@ import random
 import ./household { Child }
 import ./model
 import ./old_module { OldStop }
+import ./planner
 import ./samples { along_a_road, at, child }
 import ./search
 
@@ -132,6 +133,23 @@ test "siblings on two runs are split, even if one adult drives both" {
   expect OldPlan.of(morning).faults == [:split(0)]
 }
 
+// Lets each child out ahead of anyone who gets in at the same place and minute.
+fn can_be_seated(morning: Morning, run: OldRun) -> Bool {
+  var order = List<Event>()
+  for stop in run.stops {
+    var at = order.size
+    while at > 0 and not stop.is_pickup and run.stops[at - 1].time == stop.time {
+      if order[at - 1].place(morning.house) != morning.house.children[stop.child].to { break }
+      at -= 1
+    }
+
+    action: events.Action = if stop.is_pickup { :pick_up } else { :drop_off }
+    order.insert(at, Event { child: stop.child, action })
+  }
+
+  model.can_be_seated(morning, run.car, order)
+}
+
 // Works out from the rules what OldPlan.of should make of these runs.
 fn expect_measured(morning: Morning, runs: [OldRun], measured: OldPlan) {
   house = morning.house
@@ -149,7 +167,7 @@ fn expect_measured(morning: Morning, runs: [OldRun], measured: OldPlan) {
       times: run.stops.map(stop => Int(stop.time)),
     })
 
-    if not model.can_be_seated(morning, run.car, order) { _ = faults.add(:no_seats(run.car)) }
+    if not can_be_seated(morning, run) { _ = faults.add(:no_seats(run.car)) }
     for who, rider in house.children {
       [on, off] = run.stops.filter(stop => stop.child == who) else continue
       minutes = off.time - on.time
@@ -194,6 +212,7 @@ test "the old module's plan is measured by the rules" (seed: Int, size: u8) {
 test "so is any other plan that it might give" (seed: Int, size: u8) {
   count = Int(size % 8)
   var rng = random.new(seed), time = 0
+  longest_step = each(20, 2)
   unlimited = samples.of_any_kind(seed, count)
   morning = each(unlimited, samples.with_limits(unlimited, seed, 30))
   var runs = List.filled_by(3, _ => OldRun {
@@ -205,11 +224,39 @@ test "so is any other plan that it might give" (seed: Int, size: u8) {
   // Most children are on the first run, and some are on none.
   run_of = List.filled_by(count, _ => max(rng.below(8) - 4, 0))
   for event in samples.shuffled_order(seed, count) {
-    time += rng.below(20)
+    time += rng.below(longest_step)
     edit run = runs.get(run_of[event.child]) else continue
     run.stops.push(OldStop { child: event.child, is_pickup: event.action is :pick_up, time })
   }
 
   OldModule.plan.answer_next(runs)
   expect_measured(morning, runs, OldPlan.of(morning))
+}
+
+test "runs that pass the new plan's check have no fault, however each stop is listed" {
+  set_time_limit(120s)
+  for seed in 0..600 {
+    var rng = random.new(seed), runs = List<OldRun>()
+    unlimited = samples.of_any_kind(seed, 2 + seed % 9)
+    morning = if seed % 3 == 0 { samples.with_limits(unlimited, seed, 30) } else { unlimited }
+    plan = planner.make_plan(morning, 3)
+    for which, run in plan.runs {
+      var listed = List<OldStop>()
+      for at, stop in run.stops {
+        first = listed.size
+        for who, entry in plan.rides {
+          ride = entry else continue
+          if ride.run != which or (ride.on != at and ride.off != at) { continue }
+          listed.push(OldStop { child: who, is_pickup: ride.on == at, time: stop.time })
+        }
+
+        rng.shuffle(edit listed[first..])
+      }
+
+      runs.push(OldRun { adult: run.adult, car: run.car, stops: listed })
+    }
+
+    OldModule.plan.answer_next(runs)
+    expect (seed, OldPlan.of(morning).faults) == (seed, [])
+  }
 }
