@@ -74,5 +74,6 @@ None.
   limits, kinds of seat, approved drivers or siblings.
 - The old plan adds the children in the file's order, and each adult in turn takes the first of
   their cars that's free.
+- In either plan, those who get out at one place and minute free their seats for those who get in.
 - If the old module can't time the drives, or estimate those that were timed, nothing is planned.
 - If the old planner fails, the new runs are still printed, without the comparison.

@@ -237,8 +237,9 @@ plans that keep these rules (src/plan.stet, src/home_alone.stet, src/spare_room.
 - **Which reason is given,** against trying every order of stops, in 600 households, and every time too
   in 600 with limits on time alone. In 1,200, whoever "could go" has a plan that takes them.
 - **The old plan's driving, ride times, seats and split siblings,** against a model, for the
-  stand-in's plans and for random ones. Its times aren't checked against gates or adults' hours when
-  the command runs, so a late arrival wouldn't be listed.
+  stand-in's plans and for random ones. Runs that pass the new plan's check are found to have no fault.
+  Its times aren't checked against gates or adults' hours when the command runs, so a late arrival
+  wouldn't be listed.
 - **The Python module.**
 - **How good the plan is.** In 170 small households the search takes as many children, with as
   little driving, as trying every possible plan does. It isn't certain to, so "no plan was found"

@@ -3,7 +3,7 @@ import ./events { Event }
 import ./home_alone
 import ./household { Household }
 import ./morning { Morning }
-import ./old_module { OldModule, OldRun }
+import ./old_module { OldModule, OldRun, OldStop }
 import ./plan { Proposal }
 import ./route { Crew }
 import ./seating
@@ -68,7 +68,7 @@ pub fn OldPlan.of(morning: Morning) -> OldPlan {
   for run in runs {
     invariant every fault in faults { fault is :no_seats(_) }
 
-    order = order_of(run)
+    order = order_of(house, run)
     driving += events.driving(morning, order)
     split.extend(events.split_parties(house, order))
     split.extend(partly_taken(house, order))
@@ -91,10 +91,18 @@ pub fn OldPlan.of(morning: Morning) -> OldPlan {
   OldPlan { driving, rides, faults }
 }
 
-fn order_of(run: OldRun) -> List<Event> {
-  run.stops.map(stop => {
-    Event { child: stop.child, action: if stop.is_pickup { :pick_up } else { :drop_off } }
-  })
+// At one place and minute, those who get out come first, since they free their seats.
+fn order_of(house: Household, run: OldRun) -> List<Event> {
+  var order = List<Event>()
+  for visit in run.stops.chunks_by(stop => (stop.time, event_at(stop).place(house))) {
+    order.append(visit.sorted_by(stop => stop.is_pickup).map(event_at))
+  }
+
+  order
+}
+
+fn event_at(stop: OldStop) -> Event {
+  Event { child: stop.child, action: if stop.is_pickup { :pick_up } else { :drop_off } }
 }
 
 // Gives the old runs the stops that new ones would have, and measures those.
@@ -108,7 +116,7 @@ fn broken_limits(morning: Morning, runs: [OldRun]) -> List<Fault> {
     times = run.stops.map(stop => Int(stop.time))
     any_seats: List<Size> = List.filled(times.size, 0)
     crew = Crew { adult: run.adult, car: run.car }
-    stops.add_run(edit followed, morning, crew, order_of(run), times, any_seats)
+    stops.add_run(edit followed, morning, crew, order_of(house, run), times, any_seats)
   }
 
   var faults = List<Fault>()
