@@ -3,6 +3,7 @@
 import json
 import os
 import pathlib
+import random
 import re
 import subprocess
 
@@ -35,5 +36,41 @@ def at_one_school(groups, seats):
     }
 
 
+def drawn(seed, groups, seats, school_count, has_limits):
+    """No two adults have the same hours, so no way of sharing out the cars stands for another."""
+    rng, household = random.Random(seed), at_one_school(groups, seats)
+    schools = [
+        {"name": f"P{n}", "latitude": rng.uniform(52.61, 52.63), "longitude": rng.uniform(-1.14, -1.11)}
+        for n in range(school_count)
+    ]
+    household["places"] = [example["places"][0], *schools]
+    for n, adult in enumerate(household["adults"]):
+        adult["free_from"] = f"07:{10 + n}"
+        if has_limits and n > 0:
+            adult["back_by"] = f"08:{rng.randrange(20):02}"
+
+    for child in household["children"]:
+        child.update(to=rng.choice(schools)["name"], gate_opens=f"08:{rng.randrange(30):02}")
+        if has_limits:
+            child["home_alone_minutes"] = rng.choice([0, 10])
+
+    return household
+
+
 assert run(example, 3) == (examples / "six_drivers.out").read_text()
 assert outcome(run(at_one_school([6, 4], 6), 10)) == (10, 40)
+
+# The sizes that README.md gives times for, with room for a busy machine. The outcomes are those of a
+# search that timed and seated every opening in every round, so a quicker one can't be a worse one.
+for seed, (groups, seats, school_count, has_limits, seconds, expected) in enumerate([
+    ([5], 6, 1, False, 3, (5, 20)),
+    ([5], 6, 3, False, 3, (5, 21)),
+    ([3, 2], 6, 4, False, 3, (5, 24)),
+    ([2, 1, 1, 1], 3, 4, True, 3, (1, 14)),
+    ([1] * 12, 4, 6, False, 15, (12, 41)),
+    ([3, 3, 2, 2, 1, 1], 6, 4, False, 15, (12, 45)),
+    ([2, 2] + [1] * 8, 4, 4, True, 20, (1, 20)),
+    ([12], 12, 1, False, 30, (12, 12)),
+]):
+    page = run(drawn(seed, groups, seats, school_count, has_limits), seconds)
+    assert outcome(page) == expected, (seed, page)
