@@ -2,6 +2,7 @@
 import ./events { Event }
 import ./household { Household }
 import ./morning { Morning }
+import ./openings
 import ./seating
 import ./timetable { Leeway }
 
@@ -211,10 +212,15 @@ fn Route.with_child(
   overlook: fn() -> Bool,
   allows: fn(Route) -> Bool,
 ) -> List<Route> {
+  (adult, car) = (morning.house.adults[@crew.adult], morning.house.cars[@crew.car])
   var found = List<Route>(), order = List<Event>(), last_added = 0
-  for opening in @openings(morning, child) {
+  for opening in openings.list(morning, adult, car, @order, child) {
     if found.size >= wanted and opening.added > last_added { break }
     if overlook() { continue }
+
+    riding = opening.least_riding else continue
+    at_best = Cost { driving: @cost.driving + opening.added, riding }
+    if found.count(other => other.cost <= at_best) >= wanted { continue }
 
     order.clear()
     order.extend(@order)
@@ -227,38 +233,4 @@ fn Route.with_child(
   }
 
   found
-}
-
-// A child could get in before event `on` and out before event `off`, for `added` minutes' driving.
-data Opening { on: Size, off: Size, added: Int }
-
-// Lists the openings by the driving that they add, without those that are plainly over the limit.
-fn Route.openings(self, morning: Morning, who: Size) -> List<Opening> {
-  house = morning.house
-  child = house.children[who]
-
-  // Event n is at places[n + 1].
-  places = [house.home] + @order.map(event => event.place(house)) + [house.home]
-  var found = List<Opening>()
-  for on in 0..=@order.size {
-    to_pick_up = detour(morning, places[on], child.from, places[on + 1])
-    var here = child.from, ride = 0
-    for off in on..=@order.size {
-      next = places[off + 1]
-      if ride + morning.gap(here, child.to) <= child.ride_limit {
-        found.push(Opening { on, off, added: to_pick_up + detour(morning, here, child.to, next) })
-      }
-
-      ride += morning.gap(here, next)
-      here = next
-      if ride > child.ride_limit { break }
-    }
-  }
-
-  found.sort_by(opening => opening.added)
-  found
-}
-
-fn detour(morning: Morning, from: Size, by_way_of: Size, to: Size) -> Int {
-  morning.drive(from, by_way_of) + morning.drive(by_way_of, to) - morning.drive(from, to)
 }
