@@ -34,10 +34,32 @@ const patience_in_rounds = Patience { left: 3_000_000_000 }
 // is at home with no adult for too long.
 pub fn best_routes(morning: Morning, rounds: Size, minds_limits: Bool = false) -> List<Route> {
   var rng = random.new(0), judge = Judge(minds_limits, patience_in_rounds)
-  drafts =
-    lineups(morning.house).map(crews => improve(morning, crews, rounds, edit rng, edit judge))
+  goal = unbeatable_score(morning)
+  var drafts = List<Draft>()
+  for crews in lineups(morning.house) {
+    drafts.push(improve(morning, crews, rounds, goal, edit rng, edit judge))
+    if drafts.last()?.score() == goal { break }
+  }
+
   best = drafts.min_by(draft => draft.score()) else return []
   best.routes
+}
+
+// If everyone goes from home to one school, nothing beats taking them straight there in full loads.
+// Such a morning has the most ways to go that are equally good, and so would take longest.
+fn unbeatable_score(morning: Morning) -> Score? {
+  house = morning.house
+  going = house.children.filter(child => not child.is_off)
+  school = try going.first()?.to
+  load = try house.cars.map(car => car.seats.size).max()
+  if load == 0 or going.any(child => child.from != house.home or child.to != school) { return none }
+
+  round_trip = morning.drive(house.home, school) + morning.drive(school, house.home)
+  driving = going.size.ceil_div(load) * round_trip
+  Score {
+    left_out: 0,
+    cost: Cost { driving, riding: going.size * morning.gap(house.home, school) },
+  }
 }
 
 fn crews_of(house: Household) -> List<Crew> {
@@ -82,6 +104,7 @@ fn improve(
   morning: Morning,
   crews: [Crew],
   rounds: Size,
+  goal: Score?,
   edit rng: Rng,
   edit judge: Judge,
 ) -> Draft {
@@ -92,6 +115,8 @@ fn improve(
   current.replan(morning, 0.0, children_in(current.waiting), edit rng, edit judge)
   var best = current
   for round in 0..rounds {
+    if best.score() == goal { break }
+
     var next = current.without(morning, related_parties(morning, parties, edit rng)) else continue
     staying = if judge.minds_limits { guess_who_stays(current.waiting, edit rng) } else { [] }
     next.replan(morning, chance_to_overlook, staying, edit rng, edit judge)

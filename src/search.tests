@@ -61,6 +61,34 @@ test "four siblings at different schools get the best run there is" {
   }
 }
 
+test "stopping at a plan that can't be beaten changes no plan" {
+  set_time_limit(120s)
+  var stopped = 0
+  for seed in 0..300 {
+    var morning = samples.of_any_kind(seed, 1 + seed % 5)
+    home = morning.house.home
+    for edit rider in morning.house.children {
+      rider = Child { ..rider, from: home, to: (home + 1) % 5, seat_kind: "belt", ride_limit: 50 }
+    }
+
+    if seed % 3 == 0 { morning = samples.with_some_off(morning, seed) }
+    goal = unbeatable_score(morning) else continue
+    var rng = random.new(0), judge = Judge(false, Patience {})
+    drafts =
+      lineups(morning.house).map(crews => improve(morning, crews, 20, none, edit rng, edit judge))
+    best = drafts.min_by(draft => draft.score()) else continue
+    expect best.score() >= goal and best_routes(morning, 20) == best.routes
+    if best.score() == goal { stopped += 1 }
+  }
+
+  expect stopped > 50
+}
+
+test "no score is called unbeatable unless everyone goes from home to one school" {
+  other = each(child("Leo", 2), Child { ..child("Leo", 1), from: 2 })
+  expect unbeatable_score(along_a_road([child("Mia", 1), other])) is none
+}
+
 // The cases in which the model can try every place for a party. route.tests has larger ones.
 fn is_small(party: Party, others_on_run: Int) -> Bool {
   match party.size {
