@@ -2,7 +2,7 @@
 import ./events { Event }
 import ./household { Household }
 import ./morning { Morning }
-import ./openings
+import ./openings { Opening }
 import ./seating
 import ./timetable { Leeway }
 
@@ -72,17 +72,19 @@ pub fn Route.with_party(
   self,
   morning: Morning,
   party: [Size],
+  edit notebook: Notebook,
   overlook: fn() -> Bool,
   allows: fn(Route) -> Bool = any_route,
 ) -> Route? {
   if not party.all(child => can_take(morning, @crew, child)) { return none }
 
-  var best: List<Route> = [self]
+  var best: List<Frozen<Route>> = [Frozen.of(self)]
   for at, child in party {
     wanted = if at == party.size - 1 { 1 } else { routes_kept }
-    var next = List<Route>()
+    var next = List<Frozen<Route>>()
     for route in best {
-      next.append(route.with_child(morning, child, wanted, overlook, allows))
+      edit trials = notebook.trials_for(morning, route, child)
+      next.append(route.with_child(morning, child, edit trials, wanted, overlook, allows))
     }
 
     next.sort_by(route => route.cost)
@@ -90,7 +92,7 @@ pub fn Route.with_party(
     best = next
   }
 
-  best.pop()
+  (try best.pop()).into_owned()
 }
 
 pub fn any_route(_route: Route) -> Bool { true }
@@ -105,7 +107,8 @@ pub fn Route.with_party_anywhere(
   allows: fn(Route) -> Bool = any_route,
 ) -> Route? {
   if not party.all(child => can_take(morning, @crew, child)) { return none }
-  if @with_party(morning, party, () => false, allows) is some(found) { return found }
+  var notebook = Notebook {}
+  if @with_party(morning, party, edit notebook, () => false, allows) is some(found) { return found }
   if party.size == 1 { return none }
 
   children = morning.house.children
@@ -208,13 +211,14 @@ fn Route.with_child(
   self,
   morning: Morning,
   child: Size,
+  edit trials: [Trial],
   wanted: Size,
   overlook: fn() -> Bool,
   allows: fn(Route) -> Bool,
-) -> List<Route> {
-  (adult, car) = (morning.house.adults[@crew.adult], morning.house.cars[@crew.car])
-  var found = List<Route>(), order = List<Event>(), last_added = 0
-  for opening in openings.list(morning, adult, car, @order, child) {
+) -> List<Frozen<Route>> {
+  var found = List<Frozen<Route>>(), order = List<Event>(), last_added = 0
+  for edit trial in trials {
+    opening = trial.opening
     if found.size >= wanted and opening.added > last_added { break }
     if overlook() { continue }
 
@@ -222,15 +226,55 @@ fn Route.with_child(
     at_best = Cost { driving: @cost.driving + opening.added, riding }
     if found.count(other => other.cost <= at_best) >= wanted { continue }
 
-    order.clear()
-    order.extend(@order)
-    order.insert(opening.off, Event { child, action: :drop_off })
-    order.insert(opening.on, Event { child, action: :pick_up })
-    route = Route.of(morning, @crew, order) else continue
+    if not trial.is_done {
+      order.clear()
+      order.extend(@order)
+      order.insert(opening.off, Event { child, action: :drop_off })
+      order.insert(opening.on, Event { child, action: :pick_up })
+      if Route.of(morning, @crew, order) is some(made) { trial.route = Frozen.of(made) }
+      trial.is_done = true
+    }
+
+    route = trial.route else continue
     if found.count(other => other.cost <= route.cost) >= wanted or not allows(route) { continue }
     found.push(route)
     last_added = opening.added
   }
 
   found
+}
+
+// An opening, and the route that it makes, once that's been worked out.
+data Trial { opening: Opening, is_done: Bool = false, route: Frozen<Route>? = none }
+
+// Keeps one morning's trials. A small household's search meets the same few runs again and again,
+// whoever has the other car. A large one's seldom does, and keeping them would only slow it down.
+pub type Notebook {
+  is_worth_keeping: Bool = false,
+  kept: Map<(Crew, List<Event>, Size), List<Trial>> = Map(),
+  latest: List<Trial> = [],
+}
+
+const small_household = 6  // children who need a ride
+
+// They're forgotten at this many lists of trials, which keeps the memory small.
+const most_kept = 20_000
+
+pub fn Notebook.new(house: Household) -> Notebook {
+  Notebook { is_worth_keeping: house.children.count(child => not child.is_off) <= small_household }
+}
+
+fn Notebook.trials_for(edit self, morning: Morning, route: Route, child: Size) -> edit List<Trial> {
+  if not @is_worth_keeping {
+    @latest = new_trials(morning, route, child)
+    return @latest
+  }
+
+  if @kept.size == most_kept { @kept.clear() }
+  @kept.get_or_insert_by((route.crew, route.order, child), () => new_trials(morning, route, child))
+}
+
+fn new_trials(morning: Morning, route: Route, child: Size) -> List<Trial> {
+  (adult, car) = (morning.house.adults[route.crew.adult], morning.house.cars[route.crew.car])
+  openings.list(morning, adult, car, route.order, child).map(opening => Trial { opening })
 }

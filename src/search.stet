@@ -7,7 +7,7 @@ import ./household { Household }
 import ./judge { Judge }
 import ./minding { Patience }
 import ./morning { Morning }
-import ./route { Cost, Crew, Route }
+import ./route { Cost, Crew, Notebook, Route }
 
 // The children who travel as one: a group of siblings, or a child alone.
 type Party = List<Size>
@@ -34,10 +34,11 @@ const patience_in_rounds = Patience { left: 3_000_000_000 }
 // is at home with no adult for too long.
 pub fn best_routes(morning: Morning, rounds: Size, minds_limits: Bool = false) -> List<Route> {
   var rng = random.new(0), judge = Judge(minds_limits, patience_in_rounds)
+  var notebook = Notebook(morning.house)
   goal = unbeatable_score(morning)
   var drafts = List<Draft>()
   for crews in lineups(morning.house) {
-    drafts.push(improve(morning, crews, rounds, goal, edit rng, edit judge))
+    drafts.push(improve(morning, crews, rounds, goal, edit rng, edit judge, edit notebook))
     if drafts.last()?.score() == goal { break }
   }
 
@@ -107,19 +108,20 @@ fn improve(
   goal: Score?,
   edit rng: Rng,
   edit judge: Judge,
+  edit notebook: Notebook,
 ) -> Draft {
   parties = parties_of(morning.house)
   var current = Draft { routes: crews.map(crew => Route.empty(crew)), waiting: parties }
   if parties.is_empty() { return Draft { routes: [], waiting: [] } }
 
-  current.replan(morning, 0.0, children_in(current.waiting), edit rng, edit judge)
+  current.replan(morning, 0.0, children_in(current.waiting), edit rng, edit judge, edit notebook)
   var best = current
   for round in 0..rounds {
     if best.score() == goal { break }
 
     var next = current.without(morning, related_parties(morning, parties, edit rng)) else continue
     staying = if judge.minds_limits { guess_who_stays(current.waiting, edit rng) } else { [] }
-    next.replan(morning, chance_to_overlook, staying, edit rng, edit judge)
+    next.replan(morning, chance_to_overlook, staying, edit rng, edit judge, edit notebook)
     if not judge.allows(morning, next.routes[0], next.routes[1..], children_in(next.waiting)) {
       continue
     }
@@ -134,7 +136,7 @@ fn improve(
 
   // Nobody stays out just because their place was overlooked, or was hard to time.
   var careful = Judge(judge.minds_limits, Patience {})
-  best.replan(morning, 0.0, children_in(best.waiting), edit rng, edit careful)
+  best.replan(morning, 0.0, children_in(best.waiting), edit rng, edit careful, edit notebook)
   best.fill_up(morning, edit careful)
   while best.make_way(morning, parties, edit careful) { best.fill_up(morning, edit careful) }
   best
@@ -282,6 +284,7 @@ fn Draft.replan(
   take staying: List<Size>,
   edit rng: Rng,
   edit judge: Judge,
+  edit notebook: Notebook,
 ) {
   var parties = replace(edit @waiting, [])
   rng.shuffle(edit parties)
@@ -301,6 +304,7 @@ fn Draft.replan(
       grown = route.with_party(
         morning,
         party,
+        edit notebook,
         () => rng.chance(overlooking),
         offer => judge.allows(morning, offer, others(@routes, at), staying),
       )

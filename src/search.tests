@@ -73,9 +73,9 @@ test "stopping at a plan that can't be beaten changes no plan" {
 
     if seed % 3 == 0 { morning = samples.with_some_off(morning, seed) }
     goal = unbeatable_score(morning) else continue
-    var rng = random.new(0), judge = Judge(false, Patience {})
-    drafts =
-      lineups(morning.house).map(crews => improve(morning, crews, 20, none, edit rng, edit judge))
+    var rng = random.new(0), judge = Judge(false, Patience {}), notebook = Notebook(morning.house)
+    drafts = lineups(morning.house)
+      .map(crews => improve(morning, crews, 20, none, edit rng, edit judge, edit notebook))
     best = drafts.min_by(draft => draft.score()) else continue
     expect best.score() >= goal and best_routes(morning, 20) == best.routes
     if best.score() == goal { stopped += 1 }
