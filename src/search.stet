@@ -57,10 +57,15 @@ fn unbeatable_score(morning: Morning) -> Score? {
 
   round_trip = morning.drive(house.home, school) + morning.drive(school, house.home)
   driving = going.size.ceil_div(load) * round_trip
-  Score {
-    left_out: 0,
-    cost: Cost { driving, riding: going.size * morning.gap(house.home, school) },
+
+  // A child has to wait at the gate if a sibling is due before it opens.
+  var riding = going.size * morning.gap(house.home, school)
+  for party in parties_of(house) {
+    due_by = try party.map(who => house.children[who].due_by).min()
+    riding += party.sum(who => max(house.children[who].gate_opens - due_by, 0))
   }
+
+  Score { left_out: 0, cost: Cost { driving, riding } }
 }
 
 fn crews_of(house: Household) -> List<Crew> {

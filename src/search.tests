@@ -84,6 +84,15 @@ test "stopping at a plan that can't be beaten changes no plan" {
   expect stopped > 50
 }
 
+test "siblings' wait at the gate is part of the score that can't be beaten" {
+  var morning =
+    along_a_road([Child { ..child("Mia", 1), gate_opens: 0, due_by: at(7, 55) }, child("Leo", 1)])
+  morning.house.children[1].party = 0
+  cost = Cost { driving: 20, riding: 12 + 17 }
+  expect unbeatable_score(morning)?.cost == cost
+  expect best_routes(morning, 10).map(route => route.cost) == [cost]
+}
+
 test "no score is called unbeatable unless everyone goes from home to one school" {
   other = each(child("Leo", 2), Child { ..child("Leo", 1), from: 2 })
   expect unbeatable_score(along_a_road([child("Mia", 1), other])) is none

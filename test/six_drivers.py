@@ -60,6 +60,10 @@ def drawn(seed, groups, seats, school_count, has_limits):
 assert run(example, 3) == (examples / "six_drivers.out").read_text()
 assert outcome(run(at_one_school([6, 4], 6), 10)) == (10, 40)
 
+twelve = at_one_school([12], 12)
+twelve["children"][0].update(gate_opens="08:10", due_by="08:25")
+assert outcome(run(twelve, 30)) == (12, 20)
+
 # The sizes that README.md gives times for, with room for a busy machine. The outcomes are those of a
 # search that timed and seated every opening in every round, so a quicker one can't be a worse one.
 for seed, (groups, seats, school_count, has_limits, seconds, expected) in enumerate([
