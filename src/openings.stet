@@ -62,7 +62,7 @@ pub fn list(morning: Morning, adult: Adult, car: Car, order: [Event], who: Size)
     }
   }
 
-  found.sort_by(opening => opening.added)
+  found.sort_by_int(opening => opening.added)
   found
 }
 

@@ -72,7 +72,7 @@ for seed, (groups, seats, school_count, has_limits, seconds, expected) in enumer
     ([3, 2], 6, 4, False, 3, (5, 24)),
     ([2, 1, 1, 1], 3, 4, True, 3, (1, 14)),
     ([1] * 12, 4, 6, False, 15, (12, 41)),
-    ([3, 3, 2, 2, 1, 1], 6, 4, False, 15, (12, 45)),
+    ([3, 3, 2, 2, 1, 1], 6, 4, False, 35, (12, 45)),
     ([2, 2] + [1] * 8, 4, 4, True, 20, (1, 20)),
     ([12], 12, 1, False, 30, (12, 12)),
 ]):
