@@ -18,7 +18,8 @@ None.
    a spare car or in a run as it stands. For siblings, that's as far as the search can try every way
    (README.md gives the sizes).
 8. The household that's planned for is the one in the file, and just those named by `--off` are off.
-9. What the page says is true: each reason, each total, and each fault of the old plan's.
+9. What the page says is true as a parent would read it: each reason, each total, and each fault of
+   the old plan's.
 10. If any timed drive is slow, every drive in the printed runs either has a time that the family
     gave or is listed under TIME THESE DRIVES. That list has no others.
 11. That section changes nothing else: not the plan, the rest of the page or the exit code. Missing
@@ -30,6 +31,8 @@ None.
 13. A file with no `home_alone_minutes` is planned and printed as if there were no such field, and as
     quickly.
 14. Without `--off`, the page and the exit code are as if there were no such option, and come as quickly.
+15. No change makes a plan take fewer children, or as many with more driving, or come more slowly.
+    README.md's times hold with up to six adults.
 
 ## Other rules
 - Within the limits, the plan takes as many children as it can, and then drives least, so a far school
@@ -44,6 +47,8 @@ None.
   ends at home is there from their drop-off. Children never mind each other.
 - An adult is in from `free_from` to `back_by`, even with no run or no car, except from a printed stop
   at home until their next one, if they go elsewhere between. Leaving as another returns leaves no gap.
+- A gap is any time between the earliest `free_from` and the latest `back_by` that's in no adult's
+  hours. An adult whose `back_by` equals their `free_from` still counts in finding those two.
 - When any child has a limit, an adult with an empty car waits at home if the stop before or after is
   there, and the run shows `Back home` or `Set off` for it. The old plan is measured as if its adults
   did too, and the limits that it breaks follow its other faults, in the file's order.

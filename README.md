@@ -50,12 +50,14 @@ It exits with 0 if every ride that's needed was arranged, 1 if some weren't, 2 f
 or the command line, and 3 if the Python module raised an error or the output was lost. If that module
 can't be loaded the code is 2, and if it crashes or returns a number of the wrong kind, it's a panic, 101.
 
-`--rounds 20000` searches ten times as long as usual. Five children take a moment, and twelve
-usually a few seconds. It's slower when there are many equally good ways to go: twelve siblings at
-one school take half a minute, and a hundred children with loose times take minutes. So can thirty
-in two 16-seaters with four sorts of seat. Lower `--rounds` for those. Where a
-limit on time alone changes who goes with whom, there's a second search: five children still take
-about a second at most, and twelve usually up to ten seconds, or half a minute if they have all day.
+`--rounds 20000` searches ten times as long as usual. These times are for up to six adults who may all
+drive, and two are much quicker. Five children take a moment, and twelve usually a few seconds, or ten
+if most are siblings. Twelve siblings who all go from home to one school, in one load, take a moment
+too. It's slower when there are many equally good ways to go: a group of eight or more siblings at
+several schools can take a minute or more, and a hundred children with loose times take minutes. So can
+thirty in two 16-seaters with four sorts of seat. Lower `--rounds` for those. Where a limit on time
+alone changes who goes with whom, there's a second search: five children still take a second or two at
+most, and twelve usually up to ten seconds, or half a minute if they have all day.
 
 ## Off school today
 When a child is ill or their school is shut, leave the file as it is, and name them with `--off NAME`:
@@ -241,6 +243,9 @@ plans that keep these rules (src/plan.stet, src/home_alone.stet, src/spare_room.
   Its times aren't checked against gates or adults' hours when the command runs, so a late arrival
   wouldn't be listed.
 - **The Python module.**
+- **That the search's shortcuts lose nothing.** In thousands of runs, no place for a child that's ruled
+  out would have worked. Remembering runs, and stopping at a plan that can't be beaten, are tested
+  against not doing so. A script times mornings of five to twelve children with six adults.
 - **How good the plan is.** In 170 small households the search takes as many children, with as
   little driving, as trying every possible plan does. It isn't certain to, so "no plan was found"
   doesn't mean that none exists. With groups of up to eight siblings who could go by themselves, a
