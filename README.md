@@ -117,9 +117,10 @@ At home with no adult
     Also alone between the adults' hours, which isn't counted: 09:10 to 09:20
 ```
 Siblings whose own limits stop them, even with nobody else riding, are told that no run was found
-"within their limits on time alone". If more children could go with the limits ignored, NOT ARRANGED ends with a line such as "With another
-adult at home, 2 children could go instead of 1." The limits that the old plan breaks are listed with
-its other faults. [examples/home_alone/](examples/home_alone) has some files and their pages.
+"within their limits on time alone". If more children could go with the limits ignored, NOT ARRANGED
+ends with a line such as "With another adult at home, 2 children could go instead of 1." The limits that
+the old plan breaks are listed with its other faults. [examples/home_alone/](examples/home_alone) has
+some files and their pages.
 
 ## Drives to time
 If a drive that you timed is more than 5 minutes above its estimate, other estimates may be too
