@@ -7,10 +7,13 @@ import ./samples
 
 const family: Str = embed "../examples/family.json"
 const family_plan: Str = embed "../examples/family.out"
-const slow_examples = embed "../examples/slow_drives/"
-const home_alone_examples = embed "../examples/home_alone/"
-const off_examples = embed "../examples/off_school/"
-const reason_examples = embed "../examples/reasons/"
+const examples = embed "../examples/"
+
+// The text of a file in examples/.
+fn example(path: Str) -> Text {
+  (_, contents) = examples.first_where(((name, _)) => name == path) else panic("no such file")
+  contents.utf8_lossy()
+}
 
 // Runs the command where family.json holds this text.
 fn run_on(household: Str, arguments: Str, check: fn(CommandResult)) {
@@ -34,64 +37,48 @@ test "a ride that can't be arranged is named, and the others still go" with scen
   })
 }
 
-fn slow_example(file: Str) -> Text {
-  (_, contents) = slow_examples.first_where(((name, _)) => name == file) else panic("no such file")
-  contents.utf8_lossy()
-}
-
 test "a plan that gets round a slow drive asks for the times that it rests on" with scenarios {
   river = family
     .replace(`"minutes": 15`, `"minutes": 45`)
     .replace(`"due_by": "08:35"`, `"due_by": "08:50"`)
   run_on(river, "family.json", ran => {
-    expect ran == CommandResult { stdout: slow_example("river.out") }
+    expect ran == CommandResult { stdout: example("slow_drives/river.out") }
   })
 }
 
 test "drives are listed only if a timed one is slow, and after missing rides" with scenarios {
   name = each("five_above", "six_above", "all_timed", "tie", "two_runs", "not_arranged")
-  run_on(slow_example("{name}.json"), "family.json", ran => {
+  run_on(example("slow_drives/{name}.json"), "family.json", ran => {
     expect ran == CommandResult {
       exit_code: if name == "not_arranged" { 1 } else { 0 },
-      stdout: slow_example("{name}.out"),
+      stdout: example("slow_drives/{name}.out"),
     }
   })
-}
-
-fn home_alone_example(file: Str) -> Text {
-  (_, contents) =
-    home_alone_examples.first_where(((name, _)) => name == file) else panic("no such file")
-  contents.utf8_lossy()
 }
 
 test "no child is left at home with no adult for longer than their limit" with scenarios {
   name =
     each("no_limit", "waits", "waits_less", "earlier_trip", "not_arranged", "gran", "one_adult")
-  run_on(home_alone_example("{name}.json"), "family.json", ran => {
+  run_on(example("home_alone/{name}.json"), "family.json", ran => {
     expect ran == CommandResult {
       exit_code: if name is "not_arranged" | "gran" { 1 } else { 0 },
-      stdout: home_alone_example("{name}.out"),
+      stdout: example("home_alone/{name}.out"),
     }
   })
 }
 
 test "time at home between the adults' hours is listed, but not counted" with scenarios {
   (name, arguments) = each(("gap", "family.json"), ("two_gaps", "family.json --off Jordan"))
-  run_on(home_alone_example("{name}.json"), arguments, ran => {
-    expect ran == CommandResult { stdout: home_alone_example("{name}.out") }
+  run_on(example("home_alone/{name}.json"), arguments, ran => {
+    expect ran == CommandResult { stdout: example("home_alone/{name}.out") }
   })
 }
 
 test "a bad limit on time alone is refused" with scenarios {
-  bad = home_alone_example("waits_less.json").replace(`alone_minutes": 5`, `alone_minutes": -1`)
+  bad = example("home_alone/waits_less.json").replace(`alone_minutes": 5`, `alone_minutes": -1`)
   run_on(bad, "family.json", ran => {
     expect ran.exit_code == 2 and ran.stdout == "" and ran.stderr.contains("home_alone_minutes")
   })
-}
-
-fn off_example(file: Str) -> Text {
-  (_, contents) = off_examples.first_where(((name, _)) => name == file) else panic("no such file")
-  contents.utf8_lossy()
 }
 
 test "those who are off are named, and the others' rides are planned" with scenarios {
@@ -104,50 +91,44 @@ test "those who are off are named, and the others' rides are planned" with scena
     ("sibling_who_cant_go", "family.json --off Mia"),
   )
 
-  run_on(off_example("{name}.json"), arguments, ran => {
+  run_on(example("off_school/{name}.json"), arguments, ran => {
     expect ran == CommandResult {
       exit_code: if name == "not_arranged" { 1 } else { 0 },
-      stdout: off_example("{name}.out"),
+      stdout: example("off_school/{name}.out"),
     }
   })
 }
 
 test "everyone may be off" with scenarios {
   arguments = "family.json --off Kai --off Amara --off Jordan --off Leo --off Mia"
-  run_on(off_example("one.json"), arguments, ran => {
-    expect ran == CommandResult { stdout: off_example("everyone.out") }
+  run_on(example("off_school/one.json"), arguments, ran => {
+    expect ran == CommandResult { stdout: example("off_school/everyone.out") }
   })
 }
 
-fn reason_example(file: Str) -> Text {
-  (_, contents) =
-    reason_examples.first_where(((name, _)) => name == file) else panic("no such file")
-  contents.utf8_lossy()
-}
-
 test "siblings with no run together aren't promised one apart" with scenarios {
-  run_on(reason_example("not_together.json"), "family.json", ran => {
-    expect ran == CommandResult { exit_code: 1, stdout: reason_example("not_together.out") }
+  run_on(example("reasons/not_together.json"), "family.json", ran => {
+    expect ran == CommandResult { exit_code: 1, stdout: example("reasons/not_together.out") }
   })
 }
 
 test "siblings are told when it's their own limits on time alone that stop them" with scenarios {
   (name, arguments) = each(("own_limits", "family.json"), ("others_limit", "family.json --off Kai"))
-  run_on(reason_example("{name}.json"), arguments, ran => {
-    expect ran == CommandResult { exit_code: 1, stdout: reason_example("{name}.out") }
+  run_on(example("reasons/{name}.json"), arguments, ran => {
+    expect ran == CommandResult { exit_code: 1, stdout: example("reasons/{name}.out") }
   })
 }
 
 test "the old plan isn't blamed for a seat that one child leaves as another gets in"
     with scenarios {
-  run_on(reason_example("seat_handed_on.json"), "family.json", ran => {
-    expect ran == CommandResult { stdout: reason_example("seat_handed_on.out") }
+  run_on(example("old_plan/seat_handed_on.json"), "family.json", ran => {
+    expect ran == CommandResult { stdout: example("old_plan/seat_handed_on.out") }
   })
 }
 
 test "a name that isn't a child's is refused" with scenarios {
   name = each("Noah", "Ruth")
-  run_on(off_example("one.json"), "family.json --off Kai --off {name}", ran => {
+  run_on(example("off_school/one.json"), "family.json --off Kai --off {name}", ran => {
     expect ran
       == CommandResult { exit_code: 2, stderr: "school-runs: --off: no child is named {name}\n" }
   })
