@@ -74,6 +74,12 @@ test "time at home between the adults' hours is listed, but not counted" with sc
   })
 }
 
+test "an adult with an empty car waits at home between trips" with scenarios {
+  run_on(example("home_alone/waits_between_trips.json"), "family.json", ran => {
+    expect ran == CommandResult { stdout: example("home_alone/waits_between_trips.out") }
+  })
+}
+
 test "a bad limit on time alone is refused" with scenarios {
   bad = example("home_alone/waits_less.json").replace(`alone_minutes": 5`, `alone_minutes": -1`)
   run_on(bad, "family.json", ran => {
@@ -106,6 +112,13 @@ test "everyone may be off" with scenarios {
   })
 }
 
+test "a child is told what they lack, or which sibling holds them back" with scenarios {
+  name = each("no_car_or_time", "held_back_by_sibling")
+  run_on(example("reasons/{name}.json"), "family.json", ran => {
+    expect ran == CommandResult { exit_code: 1, stdout: example("reasons/{name}.out") }
+  })
+}
+
 test "siblings with no run together aren't promised one apart" with scenarios {
   run_on(example("reasons/not_together.json"), "family.json", ran => {
     expect ran == CommandResult { exit_code: 1, stdout: example("reasons/not_together.out") }
@@ -123,6 +136,31 @@ test "the old plan isn't blamed for a seat that one child leaves as another gets
     with scenarios {
   run_on(example("old_plan/seat_handed_on.json"), "family.json", ran => {
     expect ran == CommandResult { stdout: example("old_plan/seat_handed_on.out") }
+  })
+}
+
+test "a drive may be timed each way, and a stop may take no time" with scenarios {
+  run_on(example("edges/timed_each_way.json"), "family.json", ran => {
+    expect ran == CommandResult { stdout: example("edges/timed_each_way.out") }
+  })
+}
+
+test "a thousand minutes are printed with a comma" with scenarios {
+  run_on(example("edges/thousand_minutes.json"), "family.json", ran => {
+    expect ran == CommandResult { exit_code: 1, stdout: example("edges/thousand_minutes.out") }
+  })
+}
+
+test "a morning is planned even with no rounds, or no children" with scenarios {
+  (name, arguments) = each(("one_child", "family.json --rounds 0"), ("no_children", "family.json"))
+  run_on(example("edges/{name}.json"), arguments, ran => {
+    expect ran == CommandResult { stdout: example("edges/{name}.out") }
+  })
+}
+
+test "a mistake in the file is reported before a wrong name after --off" with scenarios {
+  run_on(example("edges/groups_of_one.json"), "family.json --off Noah", ran => {
+    expect ran.exit_code == 2 and ran.stdout == "" and ran.stderr.contains("travel_together")
   })
 }
 
