@@ -3,13 +3,26 @@
 import ./household { Household }
 import ./morning { Morning }
 
-pub type Action = pick_up | drop_off
+// `change_aboard` is what it does to the number of children in the car.
+pub table Action | change_aboard: Int {
+  pick_up        | 1
+  drop_off       | -1
+}
+
 pub data Event { child: Size, action: Action }
 
 pub fn Event.place(self, house: Household) -> Size {
   match @action {
     :pick_up => house.children[@child].from
     :drop_off => house.children[@child].to
+  }
+}
+
+// When the child is ready to get in, or their gate opens for them to get out.
+pub fn Event.earliest(self, house: Household) -> Int {
+  match @action {
+    :pick_up => house.children[@child].ready_at
+    :drop_off => house.children[@child].gate_opens
   }
 }
 

@@ -66,7 +66,7 @@ pub fn Errands.of(morning: Morning, route: Route, leeway: Leeway) -> Errands {
 
     here = place
     event = route.order.get(at) else break
-    aboard += if event.action is :pick_up { 1 } else { -1 }
+    aboard += event.action.change_aboard
     if place != house.home { continue }
 
     limit = limit_of(house, event.child)

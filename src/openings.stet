@@ -56,7 +56,7 @@ pub fn list(morning: Morning, adult: Adult, car: Car, order: [Event], who: Size)
       if ride > child.ride_limit or off == order.size { break }
 
       // The legs' own times don't hold here, since either new stop may be a shortcut.
-      now = max(now + morning.gap(here, leg.to), opens_at(house, order[off]))
+      now = max(now + morning.gap(here, leg.to), order[off].earliest(house))
       if now > house.children[order[off].child].due_by { may_ride = false }
       here = leg.to
     }
@@ -85,8 +85,8 @@ fn legs_of(morning: Morning, adult: Adult, order: [Event]) -> List<Leg> {
       and are_siblings(house, order[at - 1], event)
     legs.push(Leg { ..leg, to, joins_siblings })
 
-    leg.aboard += if event.action is :pick_up { 1 } else { -1 }
-    leg.earliest_start = max(leg.earliest_start + morning.gap(leg.from, to), opens_at(house, event))
+    leg.aboard += event.action.change_aboard
+    leg.earliest_start = max(leg.earliest_start + morning.gap(leg.from, to), event.earliest(house))
     leg.from = to
   }
 
@@ -101,11 +101,6 @@ fn legs_of(morning: Morning, adult: Adult, order: [Event]) -> List<Leg> {
 }
 
 fn Leg.may_call_at(self, place: Size) -> Bool { place == @to or not @joins_siblings }
-
-fn opens_at(house: Household, event: Event) -> Int {
-  child = house.children[event.child]
-  if event.action is :pick_up { child.ready_at } else { child.gate_opens }
-}
 
 fn are_siblings(house: Household, one: Event, other: Event) -> Bool {
   house.children[one.child].party == house.children[other.child].party

@@ -45,7 +45,7 @@ fn turns(routes: [Route]) -> List<Turn> {
   for which, route in routes {
     var aboard = 0
     for at, event in route.order {
-      aboard += if event.action is :pick_up { 1 } else { -1 }
+      aboard += event.action.change_aboard
       wish: Wish = match event.action {
         :pick_up => :pick_up_late
         :drop_off => if aboard == 0 { :end_trip_early } else { :drop_off_early }

@@ -26,7 +26,7 @@ pub fn add_run(
     stop = Stop { place: event.place(house), time: times[at] }
     if waits_at_home and aboard == 0 { wait_at_home(edit stops, morning, stop) }
     stop_of.push(stop_at(edit stops, stop))
-    aboard += if event.action is :pick_up { 1 } else { -1 }
+    aboard += event.action.change_aboard
     if event.action is :drop_off {
       proposal.rides[event.child] = Ride {
         run: proposal.runs.size,

@@ -23,7 +23,7 @@ pub fn times(morning: Morning, adult: Adult, order: [Event]) -> List<Int>? {
 
   var aboard = 0
   for at, event in order {
-    aboard += if event.action is :pick_up { 1 } else { -1 }
+    aboard += event.action.change_aboard
     if aboard == 0 { slots[at].latest = earliest[at] }
   }
 
@@ -92,18 +92,13 @@ fn slots_for(morning: Morning, adult: Adult, order: [Event]) -> List<Slot>? {
   var slots = List<Slot>(), here = house.home, now: Int = adult.free_from
   slots.reserve(order.size)
   for event in order {
-    child = house.children[event.child]
     place = event.place(house)
     gap = morning.gap(here, place)
-    var slot = match event.action {
-      :pick_up => Slot { earliest: child.ready_at, latest: child.due_by, gap }
-      :drop_off => Slot { earliest: child.gate_opens, latest: child.due_by, gap }
-    }
-
-    slot.earliest = max(slot.earliest, now + gap)
-    if slot.earliest > slot.latest { return none }
-    slots.push(slot)
-    (here, now) = (place, slot.earliest)
+    earliest = max(event.earliest(house), now + gap)
+    latest = house.children[event.child].due_by
+    if earliest > latest { return none }
+    slots.push(Slot { earliest, latest, gap })
+    (here, now) = (place, earliest)
   }
 
   slots
