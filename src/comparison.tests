@@ -1,3 +1,4 @@
+import ./generated
 import ./household { Child }
 import ./old_plan { OldRide }
 import ./planner
@@ -59,7 +60,7 @@ test "each kind of fault names who it's about" {
 // The proofs stop at the numbers, so this checks that each lands in its own row and column.
 test "the table and the faults are printed as they were worked out" (seed: Int, size: u8) {
   set_time_limit(120s)
-  morning = samples.of_any_kind(seed, Int(size % 10))
+  morning = generated.of_any_kind(seed, Int(size % 10))
   (plan, before) = (planner.make_plan(morning, 5), OldPlan.of(morning))
 
   var driving = 0

@@ -1,4 +1,5 @@
-import ./samples
+import ./generated
+import ./household_json
 
 const family: [u8] = embed "../examples/family.json"
 
@@ -32,11 +33,11 @@ test "names become positions, and times become minutes" {
 
 // The proof doesn't say that a file is accepted, or what its fields are called.
 test "a household that's written out reads back the same" (seed: Int, size: u8) {
-  morning = samples.of_any_kind(seed, Int(size % 13))
-  var house = each(morning, samples.with_limits(morning, seed, 1440)).house
+  morning = generated.of_any_kind(seed, Int(size % 13))
+  var house = each(morning, generated.with_limits(morning, seed, 1440)).house
   for at, edit place in house.places { (place.latitude, place.longitude) = (F64(at), -F64(at)) }
 
-  var got = read(samples.as_file(house))
+  var got = read(household_json.as_file(house))
   expect got.children.size == house.children.size
   for a, first in house.children {
     for b, second in house.children {

@@ -1,9 +1,10 @@
 // These tests run the real main on a simulated machine.
 import glue
 import server/scenarios { CommandResult, run_command }
+import ./generated
+import ./household_json
 import ./old_module { DriveMinutes, OldModule }
 import ./page
-import ./samples
 
 const family: Str = embed "../examples/family.json"
 const family_plan: Str = embed "../examples/family.out"
@@ -246,10 +247,10 @@ test "if the timed drives can't be estimated, nothing is planned" with scenarios
 // Every drive is timed in the file, so Python should give back the sample's own times.
 test "from any file to its page, every rule is kept" (seed: Int, size: u8) with scenarios {
   set_time_limit(120s)
-  unlimited = samples.of_any_kind(seed, Int(size % 13))
-  limited = samples.with_limits(unlimited, seed, 60)
-  morning = each(unlimited, limited, samples.with_gaps(limited, seed))
-  run_on(samples.as_file(morning.house), "family.json --rounds 10", ran => {
+  unlimited = generated.of_any_kind(seed, Int(size % 13))
+  limited = generated.with_limits(unlimited, seed, 60)
+  morning = each(unlimited, limited, generated.with_gaps(limited, seed))
+  run_on(household_json.as_file(morning.house), "family.json --rounds 10", ran => {
     taken = page.expect_safe_runs(morning, ran.stdout)
     for who, child in morning.house.children {
       expect ran.stdout.count("  {child.name} has no ride from ") == Int(not taken.has(who))
@@ -283,11 +284,11 @@ fn off_section(morning: Morning, ran: CommandResult) -> (Size, Text) {
 
 test "with some children off, every rule is still kept" (seed: Int, size: u8) with scenarios {
   set_time_limit(120s)
-  limited = samples.with_limits(samples.of_any_kind(seed, 1 + Int(size % 12)), seed, 60)
-  usual = each(limited, samples.with_gaps(limited, seed))
-  morning = samples.with_some_off(usual, seed)
+  limited = generated.with_limits(generated.of_any_kind(seed, 1 + Int(size % 12)), seed, 60)
+  usual = each(limited, generated.with_gaps(limited, seed))
+  morning = generated.with_some_off(usual, seed)
   arguments = "family.json --rounds 10 {off_arguments(morning)}"
-  run_on(samples.as_file(usual.house), arguments, ran => {
+  run_on(household_json.as_file(usual.house), arguments, ran => {
     taken = page.expect_safe_runs(morning, ran.stdout)
     for who, child in morning.house.children {
       missing = ran.stdout.count("  {child.name} has no ride from ")
@@ -308,9 +309,9 @@ test "with some children off, every rule is still kept" (seed: Int, size: u8) wi
 test "a child with no limit who's off is as if cut from the file" (seed: Int, size: u8)
     with scenarios {
   set_time_limit(120s)
-  unlimited = samples.of_any_kind(seed, 1 + Int(size % 10))
-  var usual = each(unlimited, samples.with_limits(unlimited, seed, 60))
-  morning = samples.with_some_off(usual, seed)
+  unlimited = generated.of_any_kind(seed, 1 + Int(size % 10))
+  var usual = each(unlimited, generated.with_limits(unlimited, seed, 60))
+  morning = generated.with_some_off(usual, seed)
   off = names_off(morning)
   for edit child in usual.house.children {
     if off.has(child.name) { child.home_alone_limit = none }
@@ -318,7 +319,7 @@ test "a child with no limit who's off is as if cut from the file" (seed: Int, si
 
   var cut = copy usual.house
   cut.children.retain(child => not off.has(child.name))
-  (whole, rest) = (samples.as_file(usual.house), samples.as_file(cut))
+  (whole, rest) = (household_json.as_file(usual.house), household_json.as_file(cut))
   scenarios.run(main, autostart: false, files: [("family.json", whole), ("cut.json", rest)], () => {
     by_hand = run_command("cut.json --rounds 10")
     expect by_hand.stderr == ""
@@ -334,17 +335,22 @@ test "a child with no limit who's off is as if cut from the file" (seed: Int, si
 // The first run is told that each timed drive matched its estimate, so it has no section to print.
 test "slow drives add their section and change nothing else" (seed: Int, size: u8) with scenarios {
   set_time_limit(120s)
-  (house, estimates) = samples.partly_timed(seed, Int(size % 9))
+  (house, estimates) = generated.partly_timed(seed, Int(size % 9))
   morning = Morning.timed(house)
-  scenarios.run(main, autostart: false, files: [("family.json", samples.as_file(house))], () => {
-    as_timed = house.timed_drives.map(drive => DriveMinutes(drive.minutes))
-    OldModule.estimate_timed_drives.answer_next(as_timed)
-    plain = run_command("family.json --rounds 10")
-    expect plain.stderr == "" and not plain.stdout.contains("TIME THESE DRIVES")
+  scenarios.run(
+    main,
+    autostart: false,
+    files: [("family.json", household_json.as_file(house))],
+    () => {
+      as_timed = house.timed_drives.map(drive => DriveMinutes(drive.minutes))
+      OldModule.estimate_timed_drives.answer_next(as_timed)
+      plain = run_command("family.json --rounds 10")
+      expect plain.stderr == "" and not plain.stdout.contains("TIME THESE DRIVES")
 
-    var expected = plain.stdout
-    before_runs = if plain.exit_code == 0 { 0 } else { expected.cut_text("\n\n").0.size + 2 }
-    expected.insert(before_runs, page.drives_to_time(morning, estimates, plain.stdout))
-    expect run_command("family.json --rounds 10") == CommandResult { ..plain, stdout: expected }
-  })
+      var expected = plain.stdout
+      before_runs = if plain.exit_code == 0 { 0 } else { expected.cut_text("\n\n").0.size + 2 }
+      expected.insert(before_runs, page.drives_to_time(morning, estimates, plain.stdout))
+      expect run_command("family.json --rounds 10") == CommandResult { ..plain, stdout: expected }
+    },
+  )
 }

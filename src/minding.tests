@@ -1,8 +1,10 @@
 import ./events { Event }
+import ./generated
 import ./household { Child }
 import ./model
+import ./orderings { order }
 import ./route { Crew }
-import ./samples { along_a_road, at, child, order }
+import ./samples { along_a_road, at, child }
 
 // Ann makes the first run, and Bob the second. Returns none unless each keeps the other rules.
 fn can_keep(morning: Morning, orders: [List<Event>]) -> Bool? {
@@ -38,7 +40,7 @@ test "times are found just when trying every minute for every stop finds some" {
   set_time_limit(120s)
   var kept = 0, broken = 0
   for seed in 0..6000 {
-    (morning, orders) = samples.brief_runs(seed)
+    (morning, orders) = generated.brief_runs(seed)
     found = can_keep(morning, orders) else continue
     expect (seed, found) == (seed, model.can_keep_limits(morning, [(0, orders[0]), (1, orders[1])]))
     if found { kept += 1 } else { broken += 1 }

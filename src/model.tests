@@ -1,7 +1,7 @@
 // Slow, obvious answers, written from the rules in NOTES.md. They call nothing of the planner's.
 import ./events { Event }
 import ./morning { Morning }
-import ./samples
+import ./orderings
 
 fn place_of(morning: Morning, event: Event) -> Size {
   child = morning.house.children[event.child]
@@ -142,7 +142,7 @@ pub fn siblings_stay_together(morning: Morning, order: [Event]) -> Bool {
 pub fn could_join(morning: Morning, adult: Size, car: Size, order: [Event], party: [Size]) -> Bool {
   if not party.all(who => morning.house.children[who].drivers.has(adult)) { return false }
   if party.first() is some(who) {
-    return samples.ways_to_add(order, who)
+    return orderings.ways_to_add(order, who)
       .any(way => could_join(morning, adult, car, way, party[1..]))
   }
 
@@ -303,7 +303,7 @@ fn options_for(morning: Morning, adult: Size, car: Size) -> List<Option> {
   for who, child in house.children {
     if child.is_off { continue }
     if not child.drivers.has(adult) or not house.adults[adult].cars.has(car) { continue }
-    orders.append(orders.flat_map(order => samples.ways_to_add(order, who)))
+    orders.append(orders.flat_map(order => orderings.ways_to_add(order, who)))
   }
 
   orders.retain(order => {

@@ -1,5 +1,7 @@
+import ./generated
 import ./household { Child }
 import ./model
+import ./orderings
 import ./samples { along_a_road, at, child }
 
 fn mia() -> Child { child("Mia", 2) }
@@ -81,7 +83,7 @@ test "each reason is the one that trying every plan gives" {
   set_time_limit(120s)
   var kinds_seen = Set<Text>()
   for seed in 0..600 {
-    morning = samples.of_any_kind(seed, 1 + seed % 4)
+    morning = generated.of_any_kind(seed, 1 + seed % 4)
     for who in 0..morning.house.children.size {
       reason = obstacle_for(morning, who)
       expect (seed, who, reason) == (seed, who, model_obstacle(morning, who))
@@ -96,8 +98,8 @@ test "so it is with limits on time alone, of which only the siblings' own count"
   set_time_limit(120s)
   var held_back = 0
   for seed in 0..600 {
-    everyone = samples.brief_with_siblings(seed, 2 + seed % 3)
-    morning = if seed % 4 == 0 { samples.with_some_off(everyone, seed) } else { everyone }
+    everyone = generated.brief_with_siblings(seed, 2 + seed % 3)
+    morning = if seed % 4 == 0 { generated.with_some_off(everyone, seed) } else { everyone }
     for who, rider in morning.house.children {
       if rider.is_off { continue }
       reason = obstacle_for(morning, who)
@@ -115,6 +117,6 @@ test "five siblings aren't told that they can't go together when they can" {
   var morning = along_a_road(patient + [Child { ..child("", 4), ride_limit: 42 }])
   morning.house.cars[0] = samples.car("the van", List.filled(5, "belt"))
   for edit sibling in morning.house.children { sibling.party = 0 }
-  expect model.could_join(morning, 0, 0, samples.order("ABCDEedcba"), [])
+  expect model.could_join(morning, 0, 0, orderings.order("ABCDEedcba"), [])
   expect obstacle_for(morning, 0) == :crowded_out
 }

@@ -1,7 +1,9 @@
 import random
+import ./generated
 import ./household { Child }
 import ./model
 import ./old_module { OldStop }
+import ./orderings
 import ./planner
 import ./samples { along_a_road, at, child }
 import ./search
@@ -86,7 +88,7 @@ fn without_new_rules(take morning: Morning) -> Morning {
 test "Python's times keep the rules that it knows" (seed: Int, size: u8) {
   count = Int(size % 9)
   morning =
-    without_new_rules(each(samples.at_random(seed, count), samples.of_any_kind(seed, count)))
+    without_new_rules(each(generated.at_random(seed, count), generated.of_any_kind(seed, count)))
   for run in OldModule.plan(morning.house, morning.drives) {
     order = run.stops.map(stop => {
       Event { child: stop.child, action: if stop.is_pickup { :pick_up } else { :drop_off } }
@@ -105,7 +107,7 @@ test "under the same rules, the search never does worse than insertion, and usua
   set_time_limit(120s)
   var wins = 0
   for seed in 0..40 {
-    morning = without_new_rules(samples.at_random(seed, 8))
+    morning = without_new_rules(generated.at_random(seed, 8))
     before = OldPlan.of(morning)
     routes = search.best_routes(morning, 200)
     old_score = (before.rides.count(ride => ride is none), before.driving)
@@ -202,9 +204,9 @@ fn expect_measured(morning: Morning, runs: [OldRun], measured: OldPlan) {
 }
 
 test "the old module's plan is measured by the rules" (seed: Int, size: u8) {
-  unlimited = samples.of_any_kind(seed, Int(size % 9))
-  limited = samples.with_limits(unlimited, seed, 30)
-  morning = each(unlimited, limited, samples.with_some_off(limited, seed))
+  unlimited = generated.of_any_kind(seed, Int(size % 9))
+  limited = generated.with_limits(unlimited, seed, 30)
+  morning = each(unlimited, limited, generated.with_some_off(limited, seed))
   expect_measured(morning, OldModule.plan(morning.house, morning.drives), OldPlan.of(morning))
 }
 
@@ -213,8 +215,8 @@ test "so is any other plan that it might give" (seed: Int, size: u8) {
   count = Int(size % 8)
   var rng = random.new(seed), time = 0
   longest_step = each(20, 2)
-  unlimited = samples.of_any_kind(seed, count)
-  morning = each(unlimited, samples.with_limits(unlimited, seed, 30))
+  unlimited = generated.of_any_kind(seed, count)
+  morning = each(unlimited, generated.with_limits(unlimited, seed, 30))
   var runs = List.filled_by(3, _ => OldRun {
     adult: rng.below(morning.house.adults.size),
     car: rng.below(morning.house.cars.size),
@@ -223,7 +225,7 @@ test "so is any other plan that it might give" (seed: Int, size: u8) {
 
   // Most children are on the first run, and some are on none.
   run_of = List.filled_by(count, _ => max(rng.below(8) - 4, 0))
-  for event in samples.shuffled_order(seed, count) {
+  for event in orderings.shuffled_order(seed, count) {
     time += rng.below(longest_step)
     edit run = runs.get(run_of[event.child]) else continue
     run.stops.push(OldStop { child: event.child, is_pickup: event.action is :pick_up, time })
@@ -237,8 +239,8 @@ test "runs that pass the new plan's check have no fault, however each stop is li
   set_time_limit(120s)
   for seed in 0..600 {
     var rng = random.new(seed), runs = List<OldRun>()
-    unlimited = samples.of_any_kind(seed, 2 + seed % 9)
-    morning = if seed % 3 == 0 { samples.with_limits(unlimited, seed, 30) } else { unlimited }
+    unlimited = generated.of_any_kind(seed, 2 + seed % 9)
+    morning = if seed % 3 == 0 { generated.with_limits(unlimited, seed, 30) } else { unlimited }
     plan = planner.make_plan(morning, 3)
     for which, run in plan.runs {
       var listed = List<OldStop>()

@@ -1,6 +1,7 @@
 import random
+import ./generated
+import ./orderings
 import ./route { Crew, Route }
-import ./samples
 
 // Builds up a run a child at a time, and at each step times and seats every way to add the next.
 test "no opening that works is ruled out, or thought worse than it is" {
@@ -9,9 +10,9 @@ test "no opening that works is ruled out, or thought worse than it is" {
   for seed in 0..3000 {
     var rng = random.new(seed)
     morning = if seed % 2 == 0 {
-      samples.of_any_kind(seed, 8)
+      generated.of_any_kind(seed, 8)
     } else {
-      (samples.with_a_known_run(seed, 2 + seed % 3, seed % 5) else continue).0
+      (generated.with_a_known_run(seed, 2 + seed % 3, seed % 5) else continue).0
     }
 
     house = morning.house
@@ -20,7 +21,7 @@ test "no opening that works is ruled out, or thought worse than it is" {
       listed = list(morning, house.adults[0], house.cars[0], run.order, who)
       ruled_out += listed.count(opening => opening.least_riding is none)
       grown =
-        samples.ways_to_add(run.order, who).filter_map(way => Route.of(morning, run.crew, way))
+        orderings.ways_to_add(run.order, who).filter_map(way => Route.of(morning, run.crew, way))
       for way in grown {
         on = way.order.find_where(event => event.child == who) else panic("gets in")
         after = way.order.find_last_where(event => event.child == who) else panic("gets out")

@@ -1,6 +1,7 @@
 import ./events { Event }
 import ./household { Child }
 import ./model
+import ./orderings
 import ./samples { along_a_road, at, child }
 
 // Mia and Leo are siblings, at schools 1 and 2.
@@ -141,7 +142,7 @@ fn stop_by_stop(morning: Morning, order: [Event]) -> Proposal {
 test "the check, the search and the model mean the same by travelling together" {
   set_time_limit(120s)
   journeys: List<(Size, Size)> = [(0, 1), (0, 2), (1, 0), (1, 2), (2, 0), (2, 1)]
-  orders = samples.every_order(3)
+  orders = orderings.every_order(3)
   expect orders.size == 90
 
   for code in 0..216 {

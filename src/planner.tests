@@ -1,3 +1,4 @@
+import ./generated
 import ./household { Child }
 import ./plan { Ride }
 import ./samples { along_a_road, at, child }
@@ -17,13 +18,13 @@ test "children who get in together share a stop, and a ride can end at home" {
 
 // make_plan panics if the check refuses what the search found.
 test "whatever the household, the search's plan passes the check" (seed: Int, size: u8) {
-  morning = samples.at_random(seed, Int(size % 11))
+  morning = generated.at_random(seed, Int(size % 11))
   expect make_plan(morning, 15).rides.size == morning.house.children.size
 }
 
 test "so it does for a household of any kind, however short the search" (seed: Int, size: u8) {
   set_time_limit(120s)
-  morning = samples.of_any_kind(seed, Int(size % 15))
+  morning = generated.of_any_kind(seed, Int(size % 15))
   expect make_plan(morning, each(0, 10)).rides.size == morning.house.children.size
 }
 
@@ -31,8 +32,8 @@ test "so it does with limits on time alone" (seed: Int, size: u8) {
   set_time_limit(120s)
   count = Int(size % 10)
   morning = each(
-    samples.with_limits(samples.of_any_kind(seed, count), seed, 40),
-    samples.brief(seed, count),
+    generated.with_limits(generated.of_any_kind(seed, count), seed, 40),
+    generated.brief(seed, count),
   )
   expect make_plan(morning, each(0, 10)).rides.size == count
 }
@@ -40,9 +41,10 @@ test "so it does with limits on time alone" (seed: Int, size: u8) {
 test "so it does when some children are off" (seed: Int, size: u8) {
   set_time_limit(120s)
   count = Int(size % 10)
-  unlimited = samples.of_any_kind(seed, count)
-  everyone = each(unlimited, samples.with_limits(unlimited, seed, 40), samples.brief(seed, count))
-  morning = samples.with_some_off(everyone, seed)
+  unlimited = generated.of_any_kind(seed, count)
+  everyone =
+    each(unlimited, generated.with_limits(unlimited, seed, 40), generated.brief(seed, count))
+  morning = generated.with_some_off(everyone, seed)
   plan = make_plan(morning, each(0, 10))
   for who, rider in morning.house.children { expect plan.rides[who] is none or not rider.is_off }
 }

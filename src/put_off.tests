@@ -1,9 +1,11 @@
 import ./clock
 import ./events { Event }
+import ./generated
 import ./household { Child }
 import ./model { Timed }
+import ./orderings { order }
 import ./route { Crew }
-import ./samples { along_a_road, at, child, order }
+import ./samples { along_a_road, at, child }
 
 // Ann makes the first run, and Bob the second.
 fn routes_of(morning: Morning, orders: [List<Event>]) -> List<Route>? {
@@ -53,7 +55,7 @@ test "the times keep every rule, and no trip could have ended sooner" {
   set_time_limit(120s)
   var changed = 0
   for seed in 0..6000 {
-    (morning, orders) = samples.brief_runs(seed)
+    (morning, orders) = generated.brief_runs(seed)
     routes = routes_of(morning, orders) else continue
     found = times(morning, routes) else continue
     runs = [0, 1].map(adult => Timed { adult, order: orders[adult], times: found[adult] })

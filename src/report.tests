@@ -1,3 +1,4 @@
+import ./generated
 import ./household { Child }
 import ./model
 import ./off_school
@@ -96,8 +97,8 @@ test "that line compares with the plan for the same household with no limits" (
   size: u8,
 ) {
   set_time_limit(120s)
-  unlimited = samples.of_any_kind(seed, Int(size % 8))
-  plan = planner.make_plan(samples.with_limits(unlimited, seed, 20), 5)
+  unlimited = generated.of_any_kind(seed, Int(size % 8))
+  plan = planner.make_plan(generated.with_limits(unlimited, seed, 20), 5)
   more = planner.make_plan(unlimited, 5).rides.count(ride => ride is not none)
   taken = plan.rides.count(ride => ride is not none)
   expect describe(plan).count("With another adult") == Int(more > taken)
@@ -165,9 +166,9 @@ test "children are only told that they could go if there's a plan that takes the
   for seed in 0..1200 {
     count = 2 + seed % 3
     morning = if seed < 600 {
-      samples.brief(seed, count)
+      generated.brief(seed, count)
     } else {
-      samples.brief_with_siblings(seed, count)
+      generated.brief_with_siblings(seed, count)
     }
 
     for who, rider in morning.house.children {
@@ -188,7 +189,7 @@ test "children are only told that they could go if there's a plan that takes the
 // The proof doesn't say that nobody else is named, or what follows each name.
 test "just the missing rides are listed, each with its own reason" (seed: Int, size: u8) {
   set_time_limit(120s)
-  morning = samples.of_any_kind(seed, Int(size % 10))
+  morning = generated.of_any_kind(seed, Int(size % 10))
   plan = planner.make_plan(morning, 5)
   var expected = List<Text>()
   for who, rider in morning.house.children {
@@ -210,7 +211,7 @@ test "just the missing rides are listed, each with its own reason" (seed: Int, s
 
 // Reads the page as a family would, since the plan's check doesn't cover its wording.
 test "each child is printed once, at the plan's times or as having no ride" (seed: Int, size: u8) {
-  morning = samples.at_random(seed, Int(size % 10))
+  morning = generated.at_random(seed, Int(size % 10))
   house = morning.house
   plan = planner.make_plan(morning, 5)
 

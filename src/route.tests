@@ -1,7 +1,9 @@
 import random
+import ./generated
 import ./household { Child }
 import ./model
-import ./samples { along_a_road, child, order }
+import ./orderings { order }
+import ./samples { along_a_road, child }
 
 const van = Crew { adult: 0, car: 0 }
 
@@ -66,7 +68,7 @@ test "taking a child off retimes the rest" {
 }
 
 test "a party has a route of its own whenever any order of its stops works" (seed: Int, size: u8) {
-  var morning = samples.of_any_kind(seed, 1 + Int(size % 3))
+  var morning = generated.of_any_kind(seed, 1 + Int(size % 3))
   morning.house.cars[0] = samples.car("", ["belt booster", "belt toddler", "belt booster toddler"])
   for edit sibling in morning.house.children { (sibling.party, sibling.drivers) = (0, [0]) }
 
@@ -81,7 +83,7 @@ test "a party has a route of its own whenever any order of its stops works" (see
 // Trying every order is too slow a model for these sizes, so each household is built round a run.
 test "up to eight siblings are fitted into a run that has room for them" (seed: Int, size: u8) {
   (siblings, others) = (2 + Int(size % 7), Int(size / 7 % 5))
-  (morning, known) = samples.with_a_known_run(seed, siblings, others) else return
+  (morning, known) = generated.with_a_known_run(seed, siblings, others) else return
   expect model.could_join(morning, 0, 0, known, [])
 
   before = Route.of(morning, van, known.filter(event => event.child >= siblings)) else return
@@ -92,7 +94,7 @@ test "up to eight siblings are fitted into a run that has room for them" (seed: 
 }
 
 test "a notebook that's been written in gives the same routes as none" (seed: Int, size: u8) {
-  morning = samples.of_any_kind(seed, 1 + Int(size % 6))
+  morning = generated.of_any_kind(seed, 1 + Int(size % 6))
   house = morning.house
   var rng = random.new(seed), kept = Notebook(house), unkept = Notebook {}
   expect kept.is_worth_keeping

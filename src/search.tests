@@ -1,6 +1,8 @@
 import ./events { Event }
+import ./generated
 import ./household { Adult, Child }
 import ./model
+import ./orderings
 import ./samples { along_a_road, at, child }
 
 // The children left out, and the minutes driven.
@@ -43,7 +45,7 @@ test "with no children or no adults, nobody drives" {
 test "in small households, it does as well as trying every plan" {
   set_time_limit(120s)
   for seed in 0..150 {
-    morning = samples.at_random(seed, 2 + seed % 3)
+    morning = generated.at_random(seed, 2 + seed % 3)
     expect (seed, outcome(morning, 300)) == (seed, model.best_possible(morning))
   }
 }
@@ -51,7 +53,7 @@ test "in small households, it does as well as trying every plan" {
 test "four siblings at different schools get the best run there is" {
   set_time_limit(120s)
   for seed in 0..20 {
-    var morning = samples.at_random(seed, 4)
+    var morning = generated.at_random(seed, 4)
     morning.house.cars[0] = samples.car("the van", ["belt", "belt", "belt", "belt"])
     for edit sibling in morning.house.children {
       sibling = Child { ..sibling, party: 0, seat_kind: "belt", drivers: [0, 1], ride_limit: 45 }
@@ -65,13 +67,13 @@ test "stopping at a plan that can't be beaten changes no plan" {
   set_time_limit(120s)
   var stopped = 0
   for seed in 0..300 {
-    var morning = samples.of_any_kind(seed, 1 + seed % 5)
+    var morning = generated.of_any_kind(seed, 1 + seed % 5)
     home = morning.house.home
     for edit rider in morning.house.children {
       rider = Child { ..rider, from: home, to: (home + 1) % 5, seat_kind: "belt", ride_limit: 50 }
     }
 
-    if seed % 3 == 0 { morning = samples.with_some_off(morning, seed) }
+    if seed % 3 == 0 { morning = generated.with_some_off(morning, seed) }
     goal = unbeatable_score(morning) else continue
     var rng = random.new(0), judge = Judge(false, Patience {}), notebook = Notebook(morning.house)
     drafts = lineups(morning.house)
@@ -136,14 +138,14 @@ fn needlessly_left_out(morning: Morning, rounds: Size) -> List<Party> {
 
 test "however short the search, nobody is left out who would simply fit" (seed: Int, size: u8) {
   set_time_limit(120s)
-  morning = samples.of_any_kind(seed, 1 + Int(size % 14))
+  morning = generated.of_any_kind(seed, 1 + Int(size % 14))
   expect needlessly_left_out(morning, each(0, 10)) == []
 }
 
 // With no rounds, each of these households once had someone left out.
 test "a place that's still free at the end is filled" {
   seed = each(1153, 1702, 2133, 2394, 2451, 2755)
-  expect needlessly_left_out(samples.of_any_kind(seed, 3 + seed % 8), 0) == []
+  expect needlessly_left_out(generated.of_any_kind(seed, 3 + seed % 8), 0) == []
 }
 
 test "siblings go together even if neither could go alone" {
@@ -171,7 +173,7 @@ test "a plan never takes fewer children than a group that could go by itself" (
   size: u8,
 ) {
   siblings = 2 + Int(size % 7)
-  (known, _) = samples.with_a_known_run(seed, siblings, 0) else return
+  (known, _) = generated.with_a_known_run(seed, siblings, 0) else return
 
   // Up to three other children want the same driver, seats and journeys.
   var morning = copy known
@@ -198,7 +200,7 @@ test "within limits on time alone, it does as well as trying every plan at every
   set_time_limit(120s)
   var held_back = 0
   for seed in 0..200 {
-    morning = samples.brief(seed, 2 + seed % 3)
+    morning = generated.brief(seed, 2 + seed % 3)
     best = model.best_within_limits(morning)
     expect (seed, outcome(morning, 200)) == (seed, best)
     if best != model.best_possible(morning) { held_back += 1 }
@@ -211,7 +213,7 @@ test "so it does when some children are off, and their limits count all morning"
   set_time_limit(120s)
   var held_back = 0
   for seed in 0..200 {
-    morning = samples.with_some_off(samples.brief(seed, 3 + seed % 3), seed)
+    morning = generated.with_some_off(generated.brief(seed, 3 + seed % 3), seed)
     best = model.best_within_limits(morning)
     expect (seed, outcome(morning, 200)) == (seed, best)
 
@@ -236,7 +238,7 @@ fn fits_within_limits(morning: Morning, routes: [Route], crew: Crew, party: Part
   var orders: List<List<Event>> = [routes.first_where(route => route.crew == crew)?.order else []]
   for who in party {
     if not morning.house.children[who].drivers.has(crew.adult) { return false }
-    orders = orders.flat_map(order => samples.ways_to_add(order, who))
+    orders = orders.flat_map(order => orderings.ways_to_add(order, who))
   }
 
   beside = (1 - crew.adult, other?.order else [])
@@ -250,8 +252,8 @@ test "however short the search, nobody is left out who would fit within every li
   set_time_limit(120s)
   is_anyone_off = each(false, true)
   for seed in 0..600 {
-    everyone = samples.brief(seed, 2 + seed % 5)
-    morning = if is_anyone_off { samples.with_some_off(everyone, seed) } else { everyone }
+    everyone = generated.brief(seed, 2 + seed % 5)
+    morning = if is_anyone_off { generated.with_some_off(everyone, seed) } else { everyone }
     routes = best_routes(morning, seed % 2 * 10, true)
     for party in parties_of(morning.house) {
       if party.size > 2 or routes.any(route => route.takes(party[0])) { continue }
@@ -267,7 +269,7 @@ test "however short the search, nobody is left out who would fit within every li
 test "it finds best plans that are hard to time" {
   set_time_limit(120s)
   (seed, best) = each((3993, (2, 55)), (4713, (0, 88)))
-  var morning = samples.with_limits(samples.at_random(seed, 6), seed, 40)
+  var morning = generated.with_limits(generated.at_random(seed, 6), seed, 40)
   for edit rider in morning.house.children { rider.seat_kind = "belt" }
   expect outcome(morning, 300) == best
 }
@@ -282,7 +284,7 @@ test "siblings get in at home in whichever order keeps an adult there" {
   morning.house.cars[0] = samples.car("the van", ["belt", "belt", "belt"])
   morning.house.adults[1].back_by = at(7, 42)
 
-  run = Route.of(morning, Crew { adult: 0, car: 0 }, samples.order("Aa")) else panic("Kai fits")
+  run = Route.of(morning, Crew { adult: 0, car: 0 }, orderings.order("Aa")) else panic("Kai fits")
   var routes: List<Route> = [run], judge = Judge(true, Patience {})
   expect find_room(morning, edit routes, [1, 2], [3], edit judge)
 }

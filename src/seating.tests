@@ -1,7 +1,9 @@
 import random
+import ./generated
 import ./household { Child }
 import ./model
-import ./samples { along_a_road, child, order }
+import ./orderings { order }
+import ./samples { along_a_road, child }
 
 fn seated(car_seats: [Str], needs: [Str], letters: Str) -> List<Size>? {
   morning = along_a_road(needs.map(kind => Child { ..child("", 1), seat_kind: kind }))
@@ -62,10 +64,10 @@ test "a full minibus is seated, or found to be too full, without trying every wa
 }
 
 test "seats are found whenever there are any, and suit everyone" (seed: Int) {
-  var rng = random.new(seed), morning = samples.at_random(seed, 4)
+  var rng = random.new(seed), morning = generated.at_random(seed, 4)
   kinds = ["belt", "booster belt", "toddler belt", "toddler booster"]
   morning.house.cars[0] = samples.car("", List.filled_by(3, _ => kinds[rng.below(4)]))
-  steps = samples.shuffled_order(seed, 4)
+  steps = orderings.shuffled_order(seed, 4)
 
   found = seats(morning.house, morning.house.cars[0], steps)
   expect (found is not none) == model.can_be_seated(morning, 0, steps)

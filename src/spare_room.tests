@@ -1,3 +1,4 @@
+import ./generated
 import ./household { Child }
 import ./model
 import ./plan { Proposal, Run, Stop }
@@ -74,7 +75,7 @@ test "a ride home only fits if the child's own limit is kept from then on" {
 }
 
 test "a plan that takes nobody is caught if a child without siblings could go" (seed: Int) {
-  morning = samples.of_any_kind(seed, 6)
+  morning = generated.of_any_kind(seed, 6)
   plan = taking_nobody(morning)
   for who in 0..6 {
     could_go = any adult, driver in morning.house.adults {

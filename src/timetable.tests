@@ -1,7 +1,9 @@
 import ./clock
+import ./generated
 import ./household { Child }
 import ./model
-import ./samples { along_a_road, at, child, order }
+import ./orderings { order }
+import ./samples { along_a_road, at, child }
 
 fn shown(children: [Child], letters: Str) -> Text? {
   morning = along_a_road(children)
@@ -36,10 +38,10 @@ test "the driver has to get home in time" {
 
 test "times are found whenever there are any, and keep every rule" (seed: Int, size: u8) {
   count = Int(size % 5)
-  morning = samples.at_random(seed, count)
+  morning = generated.at_random(seed, count)
   adult = morning.house.adults[0]
   for shuffle in 0..20 {
-    steps = samples.shuffled_order(shuffle, count)
+    steps = orderings.shuffled_order(shuffle, count)
     found = times(morning, adult, steps)
     expect (found is not none) == model.can_be_timed(morning, 0, steps)
 
