@@ -2,7 +2,7 @@ import ./generated
 import ./household { Child }
 import ./old_plan { OldRide }
 import ./planner
-import ./samples { along_a_road, child }
+import ./samples { along_a_road, as_siblings, child }
 
 test "a child who's in only one plan isn't counted as a saving" {
   morning = along_a_road([child("Mia", 1), Child { ..child("Leo", 2), ride_limit: 20 }])
@@ -46,8 +46,7 @@ test "where the new plan is worse, it says so" {
 }
 
 test "each kind of fault names who it's about" {
-  var morning = along_a_road([child("Mia", 1), child("Leo", 2)])
-  morning.house.children[1].party = 0
+  var morning = as_siblings([child("Mia", 1), child("Leo", 2)])
   expect describe_fault(morning, :split(0)) == "Mia and Leo don't travel together"
   expect describe_fault(morning, :not_approved(0, 1)) == "Bob isn't approved to drive Mia"
   expect describe_fault(morning, :no_seats(1)) == "Not every child in the mini has a suitable seat"

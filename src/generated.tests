@@ -7,7 +7,7 @@ import ./morning { Morning }
 import ./off_school
 import ./old_module { DriveMinutes }
 import ./orderings { ways_to_add }
-import ./samples { along_a_road, at, car, time_drive }
+import ./samples { along_a_road, at, car, make_siblings, time_drive }
 
 // A household of any shape. Its drives differ by direction, and some detours beat the direct way.
 pub fn at_random(seed: Int, child_count: Size) -> Morning {
@@ -167,10 +167,10 @@ pub fn brief(seed: Int, child_count: Size) -> Morning {
 // the only adult who's free drives the other.
 pub fn brief_with_siblings(seed: Int, child_count: Size) -> Morning {
   var rng = random.new(seed), morning = brief(seed, child_count)
-  edit house = morning.house
-  house.children[1].party = house.children[0].party
+  make_siblings(edit morning, 0, 1)
   if rng.chance(0.5) { return morning }
 
+  edit house = morning.house
   house.adults[1].back_by = rng.between(house.adults[1].free_from, at(8, 10))
   house.cars[0] = car("the van", List.filled(3, "belt booster toddler"))
   for edit rider in house.children[..2] { (rider.drivers, rider.ride_limit) = ([0, 1], 9) }

@@ -2,16 +2,14 @@ import ./generated
 import ./household { Child }
 import ./model
 import ./orderings
-import ./samples { along_a_road, at, child }
+import ./samples { along_a_road, as_siblings, at, child }
 
 fn mia() -> Child { child("Mia", 2) }
 
 fn alone(who: Child) -> Obstacle { obstacle_for(along_a_road([who]), 0) }
 
 fn with_sibling(first: Child, second: Child) -> Obstacle {
-  var morning = along_a_road([first, second])
-  morning.house.children[1].party = 0
-  obstacle_for(morning, 0)
+  obstacle_for(as_siblings([first, second]), 0)
 }
 
 test "a child who couldn't go even alone is told why" {
@@ -114,9 +112,8 @@ test "so it is with limits on time alone, of which only the siblings' own count"
 // The last child can't wait for any other stop, so the car has to start with the far school.
 test "five siblings aren't told that they can't go together when they can" {
   patient = [1, 2, 3, 4].map(school => Child { ..child("", school), ride_limit: 80 })
-  var morning = along_a_road(patient + [Child { ..child("", 4), ride_limit: 42 }])
+  var morning = as_siblings(patient + [Child { ..child("", 4), ride_limit: 42 }])
   morning.house.cars[0] = samples.car("the van", List.filled(5, "belt"))
-  for edit sibling in morning.house.children { sibling.party = 0 }
   expect model.could_join(morning, 0, 0, orderings.order("ABCDEedcba"), [])
   expect obstacle_for(morning, 0) == :crowded_out
 }

@@ -1,5 +1,5 @@
 import ./model
-import ./samples { along_a_road, child }
+import ./samples { along_a_road, as_siblings, child }
 
 fn three() -> Household {
   along_a_road([child("Mia", 1), child("Zoë", 2), child("Kai", 3)]).house
@@ -16,8 +16,7 @@ test "only a child's whole name will do" {
 }
 
 test "the rest of a group stay together, whichever of them is off" {
-  var morning = along_a_road(three().children)
-  for edit sibling in morning.house.children { sibling.party = 0 }
+  var morning = as_siblings(three().children)
   (off, rest) = each((0, [1, 2]), (1, [0, 2]), (2, [0, 1]))
   morning.house = mark(morning.house, [morning.house.children[off].name])
   expect model.party_of(morning, off) == [off] and model.party_of(morning, rest[0]) == rest

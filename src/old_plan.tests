@@ -5,7 +5,7 @@ import ./model
 import ./old_module { OldStop }
 import ./orderings
 import ./planner
-import ./samples { along_a_road, at, child }
+import ./samples { along_a_road, as_siblings, at, child }
 import ./search
 
 test "the old module adds each child where that drives least, whatever rules it breaks" {
@@ -20,7 +20,7 @@ test "the old module adds each child where that drives least, whatever rules it 
 test "it splits siblings who are due at once at different schools" {
   mia = Child { ..child("Mia", 1), due_by: at(8, 0) }
   var morning = along_a_road([mia, Child { ..mia, to: 2 }, Child { ..mia, to: 3 }])
-  morning.house.children[1].party = 0
+  samples.make_siblings(edit morning, 0, 1)
   plan = OldPlan.of(morning)
   expect plan.faults == [:split(0)] and plan.rides[2] is none
 }
@@ -121,8 +121,7 @@ test "under the same rules, the search never does worse than insertion, and usua
 }
 
 test "siblings on two runs are split, even if one adult drives both" {
-  var morning = along_a_road([child("Mia", 1), child("Leo", 1)])
-  morning.house.children[1].party = 0
+  morning = as_siblings([child("Mia", 1), child("Leo", 1)])
   OldModule.plan.answer_next(List.filled_by(2, who => OldRun {
     adult: 0,
     car: 0,

@@ -2,14 +2,10 @@ import ./events { Event }
 import ./household { Child }
 import ./model
 import ./orderings
-import ./samples { along_a_road, at, child }
+import ./samples { along_a_road, as_siblings, at, child }
 
 // Mia and Leo are siblings, at schools 1 and 2.
-fn siblings() -> Morning {
-  var morning = along_a_road([child("Mia", 1), child("Leo", 2)])
-  morning.house.children[1].party = 0
-  morning
-}
+fn siblings() -> Morning { as_siblings([child("Mia", 1), child("Leo", 2)]) }
 
 // Ann drives the van to these places, with no time to spare.
 fn run_through(places: [Size]) -> Run {
@@ -153,9 +149,8 @@ test "the check, the search and the model mean the same by travelling together" 
 
     morning.house.cars[0] = samples.car("", ["belt", "belt", "belt"])
     morning.house.adults[0].free_from = 0
-    morning.house.children[1].party = 0
-    for third_party in [0, 2] {
-      morning.house.children[2].party = third_party
+    for sibling in [1, 2] {  // First two of them are siblings, and then all three.
+      samples.make_siblings(edit morning, 0, sibling)
       for order in orders {
         is_checked = Plan.checked(morning, stop_by_stop(morning, order)) is not none
         is_searched = events.split_parties(morning.house, order).is_empty()

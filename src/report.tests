@@ -3,7 +3,7 @@ import ./household { Child }
 import ./model
 import ./off_school
 import ./planner
-import ./samples { along_a_road, at, child }
+import ./samples { along_a_road, as_siblings, at, child }
 
 test "a run lists its stops in order, with drop-offs before pickups" {
   mia = Child { ..child("Mia", 2), from: 1, drivers: [0], seat_kind: "toddler", due_by: at(8, 0) }
@@ -61,8 +61,7 @@ test "each child with a limit is listed, with their minutes alone" {
 }
 
 test "rides that weren't arranged come first, with their reasons" {
-  var morning = along_a_road([child("Mia", 1), Child { ..child("Leo", 4), ride_limit: 30 }])
-  morning.house.children[1].party = 0
+  morning = as_siblings([child("Mia", 1), Child { ..child("Leo", 4), ride_limit: 30 }])
   expect describe(planner.make_plan(morning, 20)) == """
     NOT ARRANGED
       Mia has no ride from Home to School 1, due by 09:00.
@@ -109,8 +108,7 @@ test "that line compares with the plan for the same household with no limits" (
 
 test "those who are off come after the missing rides, and no reason names them" {
   mia = Child { ..child("Mia", 1), drivers: [0] }
-  var morning = along_a_road([child("Zoë", 1), mia, Child { ..mia, name: "Leo", drivers: [1] }])
-  for edit sibling in morning.house.children { sibling.party = 0 }
+  var morning = as_siblings([child("Zoë", 1), mia, Child { ..mia, name: "Leo", drivers: [1] }])
   morning.house = off_school.mark(morning.house, ["ZOË"])
   expect describe(planner.make_plan(morning, 20)) == """
     NOT ARRANGED
@@ -135,9 +133,7 @@ test "with no adults, no blank line is left over after those who are off" {
 }
 
 fn reason_for_mia(children: [Child], are_siblings: Bool = false) -> Text {
-  var morning = along_a_road(children)
-  if are_siblings { morning.house.children[1].party = 0 }
-  explain(morning, 0)
+  explain(if are_siblings { as_siblings(children) } else { along_a_road(children) }, 0)
 }
 
 test "each reason is put in its own words" {

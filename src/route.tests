@@ -3,7 +3,7 @@ import ./generated
 import ./household { Child }
 import ./model
 import ./orderings { order }
-import ./samples { along_a_road, child }
+import ./samples { along_a_road, as_siblings, child }
 
 const van = Crew { adult: 0, car: 0 }
 
@@ -14,12 +14,6 @@ fn adding(morning: Morning, parties: [List<Size>]) -> Route? {
   }
 
   route
-}
-
-fn as_siblings(children: [Child]) -> Morning {
-  var morning = along_a_road(children)
-  for edit sibling in morning.house.children { sibling.party = 0 }
-  morning
 }
 
 test "a school on the way adds no driving, and is visited on the way out" {
@@ -54,10 +48,10 @@ test "siblings share part of the way, and get in together" {
   in_turn = as_siblings([child("Mia", 1), Child { ..child("Leo", 2), from: 1 }]).house
   expect events.split_parties(in_turn, order("ABab")) == [0]
 
-  var with_friend = as_siblings([child("Mia", 1), child("Leo", 1), child("Kai", 2)]).house
-  with_friend.children[2].party = 2
-  expect events.split_parties(with_friend, order("ACBcab")) == []
-  expect events.split_parties(with_friend, order(each("ACcBab", "ABCacb"))) == [0]
+  var with_friend = along_a_road([child("Mia", 1), child("Leo", 1), child("Kai", 2)])
+  samples.make_siblings(edit with_friend, 0, 1)
+  expect events.split_parties(with_friend.house, order("ACBcab")) == []
+  expect events.split_parties(with_friend.house, order(each("ACcBab", "ABCacb"))) == [0]
 }
 
 test "taking a child off retimes the rest" {
@@ -70,7 +64,8 @@ test "taking a child off retimes the rest" {
 test "a party has a route of its own whenever any order of its stops works" (seed: Int, size: u8) {
   var morning = generated.of_any_kind(seed, 1 + Int(size % 3))
   morning.house.cars[0] = samples.car("", ["belt booster", "belt toddler", "belt booster toddler"])
-  for edit sibling in morning.house.children { (sibling.party, sibling.drivers) = (0, [0]) }
+  for edit sibling in morning.house.children { sibling.drivers = [0] }
+  samples.make_all_siblings(edit morning)
 
   party = model.party_of(morning, 0)
   found = Route.empty(van).with_party_anywhere(morning, party)

@@ -57,6 +57,22 @@ pub fn along_a_road(children: [Child]) -> Morning {
   }
 }
 
+// Like `along_a_road`, but the children all travel together.
+pub fn as_siblings(children: [Child]) -> Morning {
+  var morning = along_a_road(children)
+  make_all_siblings(edit morning)
+  morning
+}
+
+pub fn make_all_siblings(edit morning: Morning) {
+  for edit sibling in morning.house.children { sibling.party = 0 }
+}
+
+// Has one child travel with an earlier one, and with any siblings that the earlier one has.
+pub fn make_siblings(edit morning: Morning, earlier: Size, later: Size) {
+  morning.house.children[later].party = morning.house.children[earlier].party
+}
+
 // Has the family time a drive, which the old module had put at `estimate` minutes.
 pub fn time_drive(edit morning: Morning, from: Size, to: Size, minutes: Int, estimate: Int) {
   var house = morning.house, drives = morning.drives
@@ -72,8 +88,7 @@ pub fn time_drive(edit morning: Morning, from: Size, to: Size, minutes: Int, est
 // Siblings Mia and Leo are at schools 1 and 2. The roads to school 2 and back from school 1 are so
 // slow that neither could be taken alone, but going round by both is quick.
 pub fn each_others_shortcut() -> Morning {
-  var morning = along_a_road([child("Mia", 1), child("Leo", 2)])
-  morning.house.children[1].party = 0
+  var morning = as_siblings([child("Mia", 1), child("Leo", 2)])
   morning.drives[0][2] = 120
   morning.drives[1][0] = 120
   morning

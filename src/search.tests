@@ -3,7 +3,7 @@ import ./generated
 import ./household { Adult, Child }
 import ./model
 import ./orderings
-import ./samples { along_a_road, at, child }
+import ./samples { along_a_road, as_siblings, at, child }
 
 // The children left out, and the minutes driven.
 fn outcome(morning: Morning, rounds: Size) -> (Int, Int) {
@@ -20,7 +20,7 @@ test "the adults swap cars when a child's only driver needs the other car's seat
 test "with one place left, two siblings come before a child alone" {
   due = Child { ..child("", 4), due_by: at(8, 0), drivers: [1] }
   var morning = along_a_road([Child { ..due, to: 1 }, due, due])
-  morning.house.children[2].party = 1
+  samples.make_siblings(edit morning, 1, 2)
   expect outcome(morning, 50) == (1, 80)
 }
 
@@ -55,8 +55,9 @@ test "four siblings at different schools get the best run there is" {
   for seed in 0..20 {
     var morning = generated.at_random(seed, 4)
     morning.house.cars[0] = samples.car("the van", ["belt", "belt", "belt", "belt"])
+    samples.make_all_siblings(edit morning)
     for edit sibling in morning.house.children {
-      sibling = Child { ..sibling, party: 0, seat_kind: "belt", drivers: [0, 1], ride_limit: 45 }
+      sibling = Child { ..sibling, seat_kind: "belt", drivers: [0, 1], ride_limit: 45 }
     }
 
     expect (seed, outcome(morning, 300)) == (seed, model.best_possible(morning))
@@ -87,9 +88,8 @@ test "stopping at a plan that can't be beaten changes no plan" {
 }
 
 test "siblings' wait at the gate is part of the score that can't be beaten" {
-  var morning =
-    along_a_road([Child { ..child("Mia", 1), gate_opens: 0, due_by: at(7, 55) }, child("Leo", 1)])
-  morning.house.children[1].party = 0
+  morning =
+    as_siblings([Child { ..child("Mia", 1), gate_opens: 0, due_by: at(7, 55) }, child("Leo", 1)])
   cost = Cost { driving: 20, riding: 12 + 17 }
   expect unbeatable_score(morning)?.cost == cost
   expect best_routes(morning, 10).map(route => route.cost) == [cost]
@@ -280,7 +280,7 @@ test "siblings get in at home in whichever order keeps an adult there" {
   mia = Child { ..kai, name: "Mia", from: 0, ready_at: at(8, 0) }
   ivy = Child { ..child("Ivy", 1), home_alone_limit: 44 }
   var morning = along_a_road([kai, mia, Child { ..mia, name: "Leo", ready_at: at(7, 42) }, ivy])
-  morning.house.children[2].party = 1
+  samples.make_siblings(edit morning, 1, 2)
   morning.house.cars[0] = samples.car("the van", ["belt", "belt", "belt"])
   morning.house.adults[1].back_by = at(7, 42)
 
