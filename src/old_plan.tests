@@ -68,6 +68,11 @@ test "a child who's off has no old ride, but their limit on time alone still cou
   }
 }
 
+// The models below have their own, so that they share nothing with the code that they check.
+fn as_event(stop: OldStop) -> Event {
+  Event { child: stop.child, action: if stop.is_pickup { :pick_up } else { :drop_off } }
+}
+
 // Leaves only the rules that the old module knows.
 fn without_new_rules(take morning: Morning) -> Morning {
   for who in 0..morning.house.children.size {
@@ -90,10 +95,7 @@ test "Python's times keep the rules that it knows" (seed: Int, size: u8) {
   morning =
     without_new_rules(each(generated.at_random(seed, count), generated.of_any_kind(seed, count)))
   for run in OldModule.plan(morning.house, morning.drives) {
-    order = run.stops.map(stop => {
-      Event { child: stop.child, action: if stop.is_pickup { :pick_up } else { :drop_off } }
-    })
-
+    order = run.stops.map(as_event)
     adult = morning.house.adults[run.adult]
     var moments: List<Int> = run.stops.map(stop => Int(stop.time))
     moments.extend([adult.free_from, adult.back_by, 0])
@@ -144,8 +146,7 @@ fn can_be_seated(morning: Morning, run: OldRun) -> Bool {
       at -= 1
     }
 
-    action: events.Action = if stop.is_pickup { :pick_up } else { :drop_off }
-    order.insert(at, Event { child: stop.child, action })
+    order.insert(at, as_event(stop))
   }
 
   model.can_be_seated(morning, run.car, order)
@@ -157,10 +158,7 @@ fn expect_measured(morning: Morning, runs: [OldRun], measured: OldPlan) {
   var rides: List<OldRide?> = List.filled(house.children.size, none)
   var driving = 0, faults = Set<Fault>(), timed = List<model.Timed>()
   for run in runs {
-    order = run.stops.map(stop => {
-      Event { child: stop.child, action: if stop.is_pickup { :pick_up } else { :drop_off } }
-    })
-
+    order = run.stops.map(as_event)
     driving += model.driving(morning, order)
     timed.push(model.Timed {
       adult: run.adult,
