@@ -33,7 +33,7 @@ test "a child who's off has no row, and doesn't make the plans differ" {
     """
 }
 
-test "where the new plan is worse, it says so" {
+test "the table shows where the new plan is worse" {
   before = OldPlan { driving: 20, rides: [OldRide { adult: 0, minutes: 9 }], faults: [] }
   expect describe(planner.make_plan(along_a_road([child("Mia", 1)]), 20), before) == """
     Compared with the old plan, in minutes

@@ -29,7 +29,7 @@ test "a timed drive replaces the estimate both ways, unless each way was timed" 
   expect Morning.timed(house).drives == [[0, 40], [12, 0]]
 }
 
-test "an answer that leaves out a drive is refused" {
+test "Python's times are refused if they leave out a drive" {
   OldModule.time_drives.answer_next(each([[0, 1]], [[0, 1], [1]]))
   expect Morning.timed(with_places([(52.0, 0.0), (52.1, 0.0)])) fails NotTimed { .. }
 }
@@ -45,7 +45,7 @@ test "each timed drive has its estimate, in the file's order" {
   expect Morning.timed(house).estimates == [58, 29, 29]
 }
 
-test "an answer with too few estimates or too many is refused" {
+test "Python's estimates are refused if there are too few or too many" {
   OldModule.estimate_timed_drives.answer_next(each([], [13, 13]))
   expect Morning.timed(household_file.read(family)) fails NotTimed { .. }
 }

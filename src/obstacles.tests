@@ -92,7 +92,7 @@ test "each reason is the one that trying every plan gives" {
   expect kinds_seen.size == 9
 }
 
-test "so it is with limits on time alone, of which only the siblings' own count" {
+test "with limits on time alone, each reason is the one that the siblings' own limits give" {
   set_time_limit(120s)
   var held_back = 0
   for seed in 0..600 {

@@ -17,7 +17,7 @@ test "the old module adds each child where that drives least, whatever rules it 
   }
 }
 
-test "it splits siblings who are due at once at different schools" {
+test "the old module splits siblings who are due at once at different schools" {
   mia = Child { ..child("Mia", 1), due_by: at(8, 0) }
   var morning = along_a_road([mia, Child { ..mia, to: 2 }, Child { ..mia, to: 3 }])
   samples.make_siblings(edit morning, 0, 1)
@@ -25,7 +25,7 @@ test "it splits siblings who are due at once at different schools" {
   expect plan.faults == [:split(0)] and plan.rides[2] is none
 }
 
-test "an answer that makes no sense is refused" {
+test "an old plan that makes no sense is refused" {
   on = OldStop { child: 0, is_pickup: true, time: 480 }
   off = OldStop { child: 0, is_pickup: false, time: 492 }
   run = OldRun { adult: 0, car: 0, stops: [on, off] }
@@ -48,7 +48,7 @@ test "an answer that makes no sense is refused" {
   expect OldPlan.of(morning) fails NoOldPlan { .. }
 }
 
-test "so is one that takes a child who's off" {
+test "an old plan that takes a child who's off is refused" {
   on = OldStop { child: 0, is_pickup: true, time: 480 }
   stops: List<OldStop> = [on, OldStop { ..on, is_pickup: false, time: 492 }]
   OldModule.plan.answer_next([OldRun { adult: 0, car: 0, stops }])
@@ -208,7 +208,7 @@ test "the old module's plan is measured by the rules" (seed: Int, size: u8) {
 }
 
 // The family's real module may plan in ways that its stand-in never does.
-test "so is any other plan that it might give" (seed: Int, size: u8) {
+test "an old plan that's drawn at random is measured by the rules" (seed: Int, size: u8) {
   count = Int(size % 8)
   var rng = random.new(seed), time = 0
   longest_step = each(20, 2)

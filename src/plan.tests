@@ -61,7 +61,7 @@ test "a child with no ride isn't left alone for longer than their limit" {
   })
 }
 
-test "nor is one who waits for a second trip" {
+test "a child who waits for a second trip isn't left alone for longer than their limit" {
   limit = each(23, 24)
   expect (limit == 24) == passes((m, p) => {
     m.house.adults.truncate(1)

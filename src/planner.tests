@@ -17,18 +17,18 @@ test "children who get in together share a stop, and a ride can end at home" {
 }
 
 // make_plan panics if the check refuses what the search found.
-test "whatever the household, the search's plan passes the check" (seed: Int, size: u8) {
+test "the search's plan passes the check, for two adults and two cars" (seed: Int, size: u8) {
   morning = generated.at_random(seed, Int(size % 11))
   expect make_plan(morning, 15).rides.size == morning.house.children.size
 }
 
-test "so it does for a household of any kind, however short the search" (seed: Int, size: u8) {
+test "even a short search's plan passes the check, for any household" (seed: Int, size: u8) {
   set_time_limit(120s)
   morning = generated.of_any_kind(seed, Int(size % 15))
   expect make_plan(morning, each(0, 10)).rides.size == morning.house.children.size
 }
 
-test "so it does with limits on time alone" (seed: Int, size: u8) {
+test "the search's plan passes the check, with limits on time alone" (seed: Int, size: u8) {
   set_time_limit(120s)
   count = Int(size % 10)
   morning = each(
@@ -38,7 +38,7 @@ test "so it does with limits on time alone" (seed: Int, size: u8) {
   expect make_plan(morning, each(0, 10)).rides.size == count
 }
 
-test "so it does when some children are off" (seed: Int, size: u8) {
+test "the search's plan passes the check, with some children off" (seed: Int, size: u8) {
   set_time_limit(120s)
   count = Int(size % 10)
   unlimited = generated.of_any_kind(seed, count)

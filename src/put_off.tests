@@ -51,7 +51,7 @@ fn trip_ends(runs: [Timed]) -> List<Int> {
   ends
 }
 
-test "the times keep every rule, and no trip could have ended sooner" {
+test "trips that are put off keep every rule, and none could have ended sooner" {
   set_time_limit(120s)
   var changed = 0
   for seed in 0..6000 {

@@ -91,10 +91,7 @@ test "the family is told when another adult at home would let more children go" 
     """
 }
 
-test "that line compares with the plan for the same household with no limits" (
-  seed: Int,
-  size: u8,
-) {
+test "the line about another adult counts the plan with no limits" (seed: Int, size: u8) {
   set_time_limit(120s)
   unlimited = generated.of_any_kind(seed, Int(size % 8))
   plan = planner.make_plan(generated.with_limits(unlimited, seed, 20), 5)

@@ -42,7 +42,7 @@ test "with no children or no adults, nobody drives" {
 }
 
 // The search isn't certain to find the best plan, so these households are fixed and not generated.
-test "in small households, it does as well as trying every plan" {
+test "in small households, the search does as well as trying every plan" {
   set_time_limit(120s)
   for seed in 0..150 {
     morning = generated.at_random(seed, 2 + seed % 3)
@@ -196,7 +196,7 @@ test "children who can't be left alone go together, though neither could go firs
   expect outcome(morning, 50) == (3, 0)
 }
 
-test "within limits on time alone, it does as well as trying every plan at every time" {
+test "within limits on time alone, the search does as well as trying every plan at every time" {
   set_time_limit(120s)
   var held_back = 0
   for seed in 0..200 {
@@ -209,7 +209,7 @@ test "within limits on time alone, it does as well as trying every plan at every
   expect held_back > 10
 }
 
-test "so it does when some children are off, and their limits count all morning" {
+test "within the limits of children who are off, the search does as well as trying every plan" {
   set_time_limit(120s)
   var held_back = 0
   for seed in 0..200 {
@@ -266,7 +266,7 @@ test "however short the search, nobody is left out who would fit within every li
 
 // A search that only ever followed a few ways of waiting missed these. The scores are the best from
 // trying every order of stops.
-test "it finds best plans that are hard to time" {
+test "the search finds best plans that are hard to time" {
   set_time_limit(120s)
   (seed, best) = each((3993, (2, 55)), (4713, (0, 88)))
   var morning = generated.with_limits(generated.at_random(seed, 6), seed, 40)
