@@ -3,6 +3,7 @@ import ./household { Household }
 import ./judge { Judge }
 import ./minding { Patience }
 import ./morning { Morning }
+import ./parties { are_siblings }
 import ./plan { Plan }
 import ./route { Crew, Route }
 import ./spare_room { can_go_straight, could_go_straight }
@@ -71,13 +72,6 @@ spec fn has_seat(house: Household, car: Int, kind: Text) -> Bool {
   house.cars.get(car) is some(vehicle) and any seat in vehicle.seats { seat.fits.has(kind) }
 }
 
-// A child counts as their own sibling.
-pub spec fn are_siblings(house: Household, a: Int, b: Int) -> Bool {
-  house.children.get(a) is some(first)
-    and house.children.get(b) is some(second)
-    and first.party == second.party
-}
-
 spec fn could_go_alone(morning: Morning, who: Int) -> Bool {
   any adult, driver in morning.house.adults {
     any car in driver.cars {
@@ -90,7 +84,7 @@ pub fn obstacle_for(morning: Morning, who: Size) -> Obstacle {
   claim is_true_of(morning, who, result)
 
   // This comes first, since a child who couldn't go alone may fit by way of a sibling's school.
-  party = party_of(morning, who)
+  party = parties.party_of(morning.house, who)
   children = morning.house.children
   if fits_an_empty_car(morning, who, party, route.any_route) {
     if party.all(other => children[other].home_alone_limit is none) { return :crowded_out }
@@ -108,19 +102,6 @@ pub fn obstacle_for(morning: Morning, who: Size) -> Obstacle {
   has_shared_driver =
     children[who].drivers.any(adult => party.all(other => children[other].drivers.has(adult)))
   if has_shared_driver { :not_together } else { :no_shared_driver }
-}
-
-// The child, and any siblings that they travel with.
-pub fn party_of(morning: Morning, who: Size) -> List<Size> {
-  claim every other: Size { result.has(other) == are_siblings(morning.house, who, other) }
-
-  children = morning.house.children
-  var party = List<Size>()
-  for at, other in children {
-    if other.party == children[who].party { party.push(at) }
-  }
-
-  party
 }
 
 fn obstacle_alone(morning: Morning, who: Size) -> Obstacle? {

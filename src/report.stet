@@ -6,6 +6,7 @@ import ./home_alone { Stretch }
 import ./household { Household }
 import ./morning { Morning }
 import ./obstacles
+import ./parties
 import ./plan { Plan, Run, Stop }
 import ./slow_drives { Drive }
 
@@ -162,7 +163,7 @@ pub fn minutes(count: Int) -> Text { count.with_noun("minute") }
 
 // Names the child, and any siblings that they travel with.
 pub fn party_names(morning: Morning, who: Size) -> Text {
-  listed(obstacles.party_of(morning, who).map(member => morning.house.children[member].name))
+  listed(parties.party_of(morning.house, who).map(member => morning.house.children[member].name))
 }
 
 // Joins names as in "Mia, Leo and Kai".

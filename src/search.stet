@@ -7,10 +7,8 @@ import ./household { Household }
 import ./judge { Judge }
 import ./minding { Patience }
 import ./morning { Morning }
+import ./parties { Party, parties_going }
 import ./route { Cost, Crew, Notebook, Route }
-
-// The children who travel as one: a group of siblings, or a child alone.
-type Party = List<Size>
 
 // `waiting` has the parties that need a ride and aren't on any route.
 type Draft { routes: List<Route>, waiting: List<Party> }
@@ -60,7 +58,7 @@ fn unbeatable_score(morning: Morning) -> Score? {
 
   // A child has to wait at the gate if a sibling is due before it opens.
   var riding = going.size * morning.gap(house.home, school)
-  for party in parties_of(house) {
+  for party in parties_going(house) {
     due_by = try party.map(who => house.children[who].due_by).min()
     riding += party.sum(who => max(house.children[who].gate_opens - due_by, 0))
   }
@@ -97,15 +95,6 @@ fn lineups(house: Household) -> List<List<Crew>> {
   found
 }
 
-fn parties_of(house: Household) -> List<Party> {
-  var parties = Map<Size, Party>()
-  for at, child in house.children {
-    if not child.is_off { parties.get_or_insert(child.party, []).push(at) }
-  }
-
-  parties.values()
-}
-
 fn improve(
   morning: Morning,
   crews: [Crew],
@@ -115,7 +104,7 @@ fn improve(
   edit judge: Judge,
   edit notebook: Notebook,
 ) -> Draft {
-  parties = parties_of(morning.house)
+  parties = parties_going(morning.house)
   var current = Draft { routes: crews.map(crew => Route.empty(crew)), waiting: parties }
   if parties.is_empty() { return Draft { routes: [], waiting: [] } }
 

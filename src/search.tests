@@ -255,7 +255,7 @@ test "however short the search, nobody is left out who would fit within every li
     everyone = generated.brief(seed, 2 + seed % 5)
     morning = if is_anyone_off { generated.with_some_off(everyone, seed) } else { everyone }
     routes = best_routes(morning, seed % 2 * 10, true)
-    for party in parties_of(morning.house) {
+    for party in parties_going(morning.house) {
       if party.size > 2 or routes.any(route => route.takes(party[0])) { continue }
       fitting =
         crews_of(morning.house).filter(crew => fits_within_limits(morning, routes, crew, party))
