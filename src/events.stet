@@ -43,29 +43,3 @@ pub fn driving(morning: Morning, events: [Event]) -> Int {
 
   total + morning.drive(here, morning.house.home)
 }
-
-// Lists the parties that these events split. Siblings have to be in the car together for some of
-// the way, and get in or out at one visit wherever they share a place.
-pub fn split_parties(house: Household, events: [Event]) -> List<Size> {
-  var split = List<Size>()
-  for at, first in events {
-    party = house.children[first.child].party
-    place = first.place(house)
-    var has_moved = false
-    for second in events[at + 1..] {
-      is_same_place = second.place(house) == place
-      if not is_same_place { has_moved = true }
-      if house.children[second.child].party != party { continue }
-
-      is_allowed = match (first.action, second.action) {
-        (:pick_up, :drop_off) => has_moved
-        (:drop_off, :pick_up) => false
-        (:pick_up, :pick_up) | (:drop_off, :drop_off) => not (is_same_place and has_moved)
-      }
-
-      if not is_allowed { split.push_unique(party) }
-    }
-  }
-
-  split
-}

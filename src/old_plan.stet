@@ -7,6 +7,7 @@ import ./old_module { OldModule, OldRun, OldStop }
 import ./plan { Proposal }
 import ./route { Crew }
 import ./seating
+import ./siblings
 import ./stops
 
 pub data OldRide { adult: Size, minutes: Int }
@@ -70,7 +71,7 @@ pub fn OldPlan.of(morning: Morning) -> OldPlan {
 
     order = order_of(house, run)
     driving += events.driving(morning, order)
-    split.extend(events.split_parties(house, order))
+    split.extend(siblings.split_parties(house, order))
     split.extend(partly_taken(house, order))
     if seating.seats(house, house.cars[run.car], order) is none {
       faults.push_unique(:no_seats(run.car))

@@ -3,6 +3,7 @@
 import ./events { Event }
 import ./household { Adult, Car, Household }
 import ./morning { Morning }
+import ./siblings
 
 // The child gets in before event `on` and out before event `off`, for `added` minutes' driving.
 // `least_riding` is what all the run's rides would add up to with no waiting. It's none if someone
@@ -25,8 +26,8 @@ pub fn list(morning: Morning, adult: Adult, car: Car, order: [Event], who: Size)
   child = house.children[who]
   legs = legs_of(morning, adult, order)
   riding = legs.sum(leg => leg.aboard * morning.gap(leg.from, leg.to))
-  (first_on, last_on) = with_siblings(house, order, Event { child: who, action: :pick_up })
-  (first_off, last_off) = with_siblings(house, order, Event { child: who, action: :drop_off })
+  (first_on, last_on) = siblings.legs_for(house, order, Event { child: who, action: :pick_up })
+  (first_off, last_off) = siblings.legs_for(house, order, Event { child: who, action: :drop_off })
 
   var found = List<Opening>()
   found.reserve(legs.size * (legs.size + 1) / 2)
@@ -79,10 +80,7 @@ fn legs_of(morning: Morning, adult: Adult, order: [Event]) -> List<Leg> {
   legs.reserve(order.size + 1)
   for at, event in order {
     to = event.place(house)
-    joins_siblings = at > 0
-      and leg.from == to
-      and order[at - 1].action == event.action
-      and are_siblings(house, order[at - 1], event)
+    joins_siblings = at > 0 and siblings.share_a_visit(house, order[at - 1], event)
     legs.push(Leg { ..leg, to, joins_siblings })
 
     leg.aboard += event.action.change_aboard
@@ -101,30 +99,6 @@ fn legs_of(morning: Morning, adult: Adult, order: [Event]) -> List<Leg> {
 }
 
 fn Leg.may_call_at(self, place: Size) -> Bool { place == @to or not @joins_siblings }
-
-fn are_siblings(house: Household, one: Event, other: Event) -> Bool {
-  house.children[one.child].party == house.children[other.child].party
-}
-
-// The first and last legs on which the event could happen. Siblings all get in before any gets out,
-// and do either at one visit if they share a place.
-fn with_siblings(house: Household, order: [Event], event: Event) -> (Int, Int) {
-  place = event.place(house)
-  var first = 0, last = order.size
-  for at, other in order {
-    if not are_siblings(house, event, other) { continue }
-    if other.action != event.action {
-      if event.action is :pick_up { last = min(last, at) } else { first = max(first, at + 1) }
-    } else if other.place(house) == place {
-      var (from, until) = (at, at + 1)
-      while from > 0 and order[from - 1].place(house) == place { from -= 1 }
-      while until < order.size and order[until].place(house) == place { until += 1 }
-      (first, last) = (max(first, from), min(last, until))
-    }
-  }
-
-  (first, last)
-}
 
 fn detour(morning: Morning, from: Size, by_way_of: Size, to: Size) -> Int {
   morning.drive(from, by_way_of) + morning.drive(by_way_of, to) - morning.drive(from, to)

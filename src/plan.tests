@@ -3,6 +3,7 @@ import ./household { Child }
 import ./model
 import ./orderings
 import ./samples { along_a_road, as_siblings, at, child }
+import ./siblings { split_parties }
 
 // Mia and Leo are siblings, at schools 1 and 2.
 fn siblings() -> Morning { as_siblings([child("Mia", 1), child("Leo", 2)]) }
@@ -153,7 +154,7 @@ test "the check, the search and the model mean the same by travelling together" 
       samples.make_siblings(edit morning, 0, sibling)
       for order in orders {
         is_checked = Plan.checked(morning, stop_by_stop(morning, order)) is not none
-        is_searched = events.split_parties(morning.house, order).is_empty()
+        is_searched = split_parties(morning.house, order).is_empty()
         is_together = model.siblings_stay_together(morning, order)
         expect (code, order, is_checked, is_searched) == (code, order, is_together, is_together)
       }

@@ -4,6 +4,7 @@ import ./household { Household }
 import ./morning { Morning }
 import ./openings { Opening }
 import ./seating
+import ./siblings
 import ./timetable { Leeway }
 
 pub data Crew { adult: Size, car: Size }
@@ -35,7 +36,7 @@ pub fn Route.empty(crew: Crew) -> Route { Route { crew } }
 pub fn Route.of(morning: Morning, crew: Crew, order: [Event]) -> Route? {
   house = morning.house
   times = try timetable.times(morning, house.adults[crew.adult], order)
-  if not events.split_parties(house, order).is_empty() { return none }
+  if not siblings.split_parties(house, order).is_empty() { return none }
   seats = try seating.seats(house, house.cars[crew.car], order)
 
   var riding = 0
@@ -161,7 +162,7 @@ fn Weave.go_on(
   if @is_dead_end(morning, run, party) { return }
   for at, event in party {
     any_order = @reorders_at_home and event.place(morning.house) == morning.house.home
-    if party[..at].any(earlier => stays_ahead(morning.house, earlier, event, any_order)) {
+    if party[..at].any(earlier => siblings.stays_ahead(morning.house, earlier, event, any_order)) {
       continue
     }
 
@@ -177,27 +178,9 @@ fn Weave.go_on(
 
 fn Weave.is_dead_end(self, morning: Morning, run: [Event], party: [Event]) -> Bool {
   house = morning.house
-  party.any(event => has_missed_stop(house, @order, event))
+  party.any(event => siblings.has_missed_stop(house, @order, event))
     or not timetable.can_begin(morning, house.adults[@crew.adult], @order, run + party)
     or seating.seats(house, house.cars[@crew.car], @order) is none
-}
-
-// Says whether the car has moved on from the stop where this child had to get in or out with a
-// sibling.
-fn has_missed_stop(house: Household, order: [Event], event: Event) -> Bool {
-  place = event.place(house)
-  here = order.last()?.place(house) else return false
-  here != place and order.any(done => {
-    done.action == event.action
-      and done.place(house) == place
-      and house.children[done.child].party == house.children[event.child].party
-  })
-}
-
-// Siblings all get in before any gets out. Where they share a stop, one order is as good as any, as
-// long as they get out in the order that their gates open.
-fn stays_ahead(house: Household, earlier: Event, later: Event, any_order: Bool) -> Bool {
-  earlier.action != later.action or (earlier.place(house) == later.place(house) and not any_order)
 }
 
 pub fn can_take(morning: Morning, crew: Crew, who: Size) -> Bool {

@@ -39,21 +39,6 @@ test "only an approved driver takes a child" {
   expect adding(along_a_road([Child { ..child("Mia", 1), drivers: [1] }]), [[0]]) is none
 }
 
-test "siblings share part of the way, and get in together" {
-  same_home = as_siblings([child("Mia", 1), child("Leo", 2)]).house
-  expect events.split_parties(same_home, order(each("ABab", "BAab", "ABba"))) == []
-  expect events.split_parties(same_home, order("AaBb")) == [0]
-
-  // Leo starts at Mia's school, so they'd never be driven anywhere together.
-  in_turn = as_siblings([child("Mia", 1), Child { ..child("Leo", 2), from: 1 }]).house
-  expect events.split_parties(in_turn, order("ABab")) == [0]
-
-  var with_friend = along_a_road([child("Mia", 1), child("Leo", 1), child("Kai", 2)])
-  samples.make_siblings(edit with_friend, 0, 1)
-  expect events.split_parties(with_friend.house, order("ACBcab")) == []
-  expect events.split_parties(with_friend.house, order(each("ACcBab", "ABCacb"))) == [0]
-}
-
 test "taking a child off retimes the rest" {
   morning = along_a_road([child("Leo", 2), child("Mia", 1)])
   both = adding(morning, [[0], [1]]) else panic("fits")
