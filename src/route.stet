@@ -1,8 +1,7 @@
 // One adult's run while it's being planned, and the ways to add children to it or take them off.
 import ./events { Event }
-import ./household { Household }
 import ./morning { Morning }
-import ./openings { Opening }
+import ./notebook { Notebook, Trial }
 import ./seating
 import ./siblings
 import ./timetable { Leeway }
@@ -33,7 +32,7 @@ const most_steps = 50_000
 pub fn Route.empty(crew: Crew) -> Route { Route { crew } }
 
 // Returns none if the events can't be timed or seated, or split siblings.
-pub fn Route.of(morning: Morning, crew: Crew, order: [Event]) -> Route? {
+pub fn Route.of(morning: Morning, crew: Crew, take order: List<Event>) -> Route? {
   house = morning.house
   times = try timetable.times(morning, house.adults[crew.adult], order)
   if not siblings.split_parties(house, order).is_empty() { return none }
@@ -44,13 +43,8 @@ pub fn Route.of(morning: Morning, crew: Crew, order: [Event]) -> Route? {
     riding += if event.action is :drop_off { times[at] } else { -times[at] }
   }
 
-  Route {
-    crew,
-    order,
-    times,
-    seats,
-    cost: Cost { driving: events.driving(morning, order), riding },
-  }
+  cost = Cost { driving: events.driving(morning, order), riding }
+  Route { crew, order, times, seats, cost }
 }
 
 pub fn Route.takes(self, child: Size) -> Bool { @order.any(event => event.child == child) }
@@ -108,7 +102,7 @@ pub fn Route.with_party_anywhere(
   allows: fn(Route) -> Bool = any_route,
 ) -> Route? {
   if not party.all(child => can_take(morning, @crew, child)) { return none }
-  var notebook = Notebook {}
+  var notebook = Notebook.forgetful()
   if @with_party(morning, party, edit notebook, () => false, allows) is some(found) { return found }
   if party.size == 1 { return none }
 
@@ -199,7 +193,7 @@ fn Route.with_child(
   overlook: fn() -> Bool,
   allows: fn(Route) -> Bool,
 ) -> List<Frozen<Route>> {
-  var found = List<Frozen<Route>>(), order = List<Event>(), last_added = 0
+  var found = List<Frozen<Route>>(), last_added = 0
   for edit trial in trials {
     opening = trial.opening
     if found.size >= wanted and opening.added > last_added { break }
@@ -209,55 +203,11 @@ fn Route.with_child(
     at_best = Cost { driving: @cost.driving + opening.added, riding }
     if found.count(other => other.cost <= at_best) >= wanted { continue }
 
-    if not trial.is_done {
-      order.clear()
-      order.extend(@order)
-      order.insert(opening.off, Event { child, action: :drop_off })
-      order.insert(opening.on, Event { child, action: :pick_up })
-      if Route.of(morning, @crew, order) is some(made) { trial.route = Frozen.of(made) }
-      trial.is_done = true
-    }
-
-    route = trial.route else continue
+    route = trial.outcome(morning, self, child) else continue
     if found.count(other => other.cost <= route.cost) >= wanted or not allows(route) { continue }
     found.push(route)
     last_added = opening.added
   }
 
   found
-}
-
-// An opening, and the route that it makes, once that's been worked out.
-data Trial { opening: Opening, is_done: Bool = false, route: Frozen<Route>? = none }
-
-// Keeps one morning's trials. A small household's search meets the same few runs again and again,
-// whoever has the other car. A large one's seldom does, and keeping them would only slow it down.
-pub type Notebook {
-  is_worth_keeping: Bool = false,
-  kept: Map<(Crew, List<Event>, Size), List<Trial>> = Map(),
-  latest: List<Trial> = [],
-}
-
-const small_household = 6  // children who need a ride
-
-// They're forgotten at this many lists of trials, which keeps the memory small.
-const most_kept = 20_000
-
-pub fn Notebook.new(house: Household) -> Notebook {
-  Notebook { is_worth_keeping: house.children.count(child => not child.is_off) <= small_household }
-}
-
-fn Notebook.trials_for(edit self, morning: Morning, route: Route, child: Size) -> edit List<Trial> {
-  if not @is_worth_keeping {
-    @latest = new_trials(morning, route, child)
-    return @latest
-  }
-
-  if @kept.size == most_kept { @kept.clear() }
-  @kept.get_or_insert_by((route.crew, route.order, child), () => new_trials(morning, route, child))
-}
-
-fn new_trials(morning: Morning, route: Route, child: Size) -> List<Trial> {
-  (adult, car) = (morning.house.adults[route.crew.adult], morning.house.cars[route.crew.car])
-  openings.list(morning, adult, car, route.order, child).map(opening => Trial { opening })
 }

@@ -1,4 +1,3 @@
-import random
 import ./generated
 import ./household { Child }
 import ./model
@@ -8,7 +7,7 @@ import ./samples { along_a_road, as_siblings, child }
 const van = Crew { adult: 0, car: 0 }
 
 fn adding(morning: Morning, parties: [List<Size>]) -> Route? {
-  var route = Route.empty(van), notebook = Notebook(morning.house)
+  var route = Route.empty(van), notebook = Notebook.for_household(morning.house)
   for party in parties {
     route = try route.with_party(morning, party, edit notebook, () => false)
   }
@@ -71,39 +70,4 @@ test "up to eight siblings are fitted into a run that has room for them" (seed: 
   expect after is some(route)
     and route.order.size == known.size
     and model.could_join(morning, 0, 0, route.order, [])
-}
-
-test "a notebook that's been written in gives the same routes as none" (seed: Int, size: u8) {
-  morning = generated.of_any_kind(seed, 1 + Int(size % 6))
-  house = morning.house
-  var rng = random.new(seed), kept = Notebook(house), unkept = Notebook {}
-  expect kept.is_worth_keeping
-
-  for _ in 0..30 {
-    var route =
-      Route.empty(Crew { adult: rng.below(house.adults.size), car: rng.below(house.cars.size) })
-    for _ in house.children {
-      var party = model.party_of(morning, rng.below(house.children.size))
-      if route.takes(party[0]) { continue }
-
-      rng.shuffle(edit party)
-      odd_one = rng.below(3)
-      var same_rng = copy rng
-      grown = route.with_party(
-        morning,
-        party,
-        edit kept,
-        () => rng.chance(0.2),
-        run => run.cost.riding % 3 != odd_one,
-      )
-      expect grown == route.with_party(
-        morning,
-        party,
-        edit unkept,
-        () => same_rng.chance(0.2),
-        run => run.cost.riding % 3 != odd_one,
-      )
-      route = grown else continue
-    }
-  }
 }

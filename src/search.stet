@@ -7,8 +7,9 @@ import ./household { Household }
 import ./judge { Judge }
 import ./minding { Patience }
 import ./morning { Morning }
+import ./notebook { Notebook }
 import ./parties { Party, parties_going }
-import ./route { Cost, Crew, Notebook, Route }
+import ./route { Cost, Crew, Route }
 
 // `waiting` has the parties that need a ride and aren't on any route.
 type Draft { routes: List<Route>, waiting: List<Party> }
@@ -32,7 +33,7 @@ const patience_in_rounds = Patience { left: 3_000_000_000 }
 // is at home with no adult for too long.
 pub fn best_routes(morning: Morning, rounds: Size, minds_limits: Bool = false) -> List<Route> {
   var rng = random.new(0), judge = Judge(minds_limits, patience_in_rounds)
-  var notebook = Notebook(morning.house)
+  var notebook = Notebook.for_household(morning.house)
   goal = unbeatable_score(morning)
   var drafts = List<Draft>()
   for crews in lineups(morning.house) {

@@ -76,7 +76,9 @@ test "stopping at a plan that can't be beaten changes no plan" {
 
     if seed % 3 == 0 { morning = generated.with_some_off(morning, seed) }
     goal = unbeatable_score(morning) else continue
-    var rng = random.new(0), judge = Judge(false, Patience {}), notebook = Notebook(morning.house)
+    var rng = random.new(0)
+    var judge = Judge(false, Patience {})
+    var notebook = Notebook.for_household(morning.house)
     drafts = lineups(morning.house)
       .map(crews => improve(morning, crews, 20, none, edit rng, edit judge, edit notebook))
     best = drafts.min_by(draft => draft.score()) else continue
