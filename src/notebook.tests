@@ -1,5 +1,6 @@
 import random
 import ./generated
+import ./insertion
 import ./model
 
 test "a notebook that's been written in gives the same routes as none" (seed: Int, size: u8) {
@@ -18,15 +19,17 @@ test "a notebook that's been written in gives the same routes as none" (seed: In
       rng.shuffle(edit party)
       odd_one = rng.below(3)
       var same_rng = copy rng
-      grown = route.with_party(
+      grown = insertion.with_party(
         morning,
+        route,
         party,
         edit kept,
         () => rng.chance(0.2),
         run => run.cost.riding % 3 != odd_one,
       )
-      expect grown == route.with_party(
+      expect grown == insertion.with_party(
         morning,
+        route,
         party,
         edit unkept,
         () => same_rng.chance(0.2),

@@ -1,5 +1,6 @@
 // Works out why a child has no ride, by trying them with everyone else left at home.
 import ./household { Household }
+import ./insertion
 import ./judge { Judge }
 import ./minding { Patience }
 import ./morning { Morning }
@@ -7,6 +8,7 @@ import ./parties { are_siblings }
 import ./plan { Plan }
 import ./route { Crew, Route }
 import ./spare_room { can_go_straight, could_go_straight }
+import ./weave
 
 pub type Obstacle =
   | no_driver  // Nobody who's approved may drive a car.
@@ -86,7 +88,7 @@ pub fn obstacle_for(morning: Morning, who: Size) -> Obstacle {
   // This comes first, since a child who couldn't go alone may fit by way of a sibling's school.
   party = parties.party_of(morning.house, who)
   children = morning.house.children
-  if fits_an_empty_car(morning, who, party, route.any_route) {
+  if fits_an_empty_car(morning, who, party, insertion.any_route) {
     if party.all(other => children[other].home_alone_limit is none) { return :crowded_out }
 
     var judge = Judge(true, Patience {})
@@ -150,7 +152,7 @@ fn fits_an_empty_car(
   allows: fn(Route) -> Bool,
 ) -> Bool {
   crews_for(morning, who).any(crew => {
-    Route.empty(crew).with_party_anywhere(morning, party, allows) is not none
+    weave.with_party_anywhere(morning, Route.empty(crew), party, allows) is not none
   })
 }
 

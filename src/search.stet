@@ -4,12 +4,14 @@
 // costly to move alone. Taking both out at once lets them move.
 import random { Rng }
 import ./household { Household }
+import ./insertion
 import ./judge { Judge }
 import ./minding { Patience }
 import ./morning { Morning }
 import ./notebook { Notebook }
 import ./parties { Party, parties_going }
 import ./route { Cost, Crew, Route }
+import ./weave
 
 // `waiting` has the parties that need a ride and aren't on any route.
 type Draft { routes: List<Route>, waiting: List<Party> }
@@ -180,9 +182,12 @@ fn Draft.make_way(edit self, morning: Morning, parties: [Party], edit judge: Jud
 
       staying =
         children_in(@waiting[..which]) + children_in(@waiting[which + 1..]) + children_in(riders)
-      own = Route.empty(@routes[at].crew).with_party_anywhere(morning, @waiting[which], route => {
-        judge.allows(morning, route, others(@routes, at), staying)
-      })
+      own = weave.with_party_anywhere(
+        morning,
+        Route.empty(@routes[at].crew),
+        @waiting[which],
+        route => { judge.allows(morning, route, others(@routes, at), staying) },
+      )
 
       @routes[at] = own else continue
       _ = @waiting.remove(which)
@@ -203,7 +208,7 @@ fn find_room(
   edit judge: Judge,
 ) -> Bool {
   for at in 0..routes.size {
-    grown = routes[at].with_party_anywhere(morning, party, route => {
+    grown = weave.with_party_anywhere(morning, routes[at], party, route => {
       judge.allows(morning, route, others(routes, at), staying)
     })
 
@@ -214,8 +219,9 @@ fn find_room(
   spare =
     crews_of(morning.house).filter(crew => routes.all(route => can_both_drive(crew, route.crew)))
   offers = spare.filter_map(crew => {
-    Route.empty(crew)
-      .with_party_anywhere(morning, party, route => judge.allows(morning, route, routes, staying))
+    weave.with_party_anywhere(morning, Route.empty(crew), party, route => {
+      judge.allows(morning, route, routes, staying)
+    })
   })
 
   routes.push(offers.min_by(route => route.cost) else return false)
@@ -296,8 +302,9 @@ fn Draft.replan(
     staying.retain(child => not party.has(child))
     var offers = List<(Size, Route)>()
     for at, route in @routes {
-      grown = route.with_party(
+      grown = insertion.with_party(
         morning,
+        route,
         party,
         edit notebook,
         () => rng.chance(overlooking),
