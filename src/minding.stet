@@ -13,7 +13,9 @@ import ./timetable { Leeway }
 pub const no_limit = minutes_per_day
 
 // The work that a caller will still wait for, in comparisons of one way with another.
-pub data Patience { left: Int = Int.max_value() }
+pub data Patience { left: Int }
+
+pub fn Patience.endless() -> Patience { Patience { left: Int.max_value() } }
 
 // Once that's gone, the ways that are followed, times the minutes that they're followed for, are at
 // most this. It's enough for 32 ways over five hours.

@@ -17,7 +17,7 @@ fn can_keep(morning: Morning, orders: [List<Event>]) -> Bool? {
   everyone: List<Size> = List.filled_by(morning.house.children.size, who => who)
   staying =
     everyone.filter(who => not orders.any(events => events.any(event => event.child == who)))
-  var patience = Patience {}
+  var patience = Patience.endless()
   can_keep_limits(morning.house, drivers, limit_of_staying(morning.house, staying), edit patience)
 }
 

@@ -2,7 +2,6 @@
 import ./household { Household }
 import ./insertion
 import ./judge { Judge }
-import ./minding { Patience }
 import ./morning { Morning }
 import ./parties { are_siblings }
 import ./plan { Plan }
@@ -91,7 +90,7 @@ pub fn obstacle_for(morning: Morning, who: Size) -> Obstacle {
   if fits_an_empty_car(morning, who, party, insertion.any_route) {
     if party.all(other => children[other].home_alone_limit is none) { return :crowded_out }
 
-    var judge = Judge(true, Patience {})
+    var judge = Judge.careful(:within_limits)
     fits = fits_an_empty_car(morning, who, party, run => judge.allows_by_itself(morning, run))
     return if fits { :crowded_out } else { :own_limits }
   }

@@ -39,6 +39,6 @@ fn within_limits(morning: Morning, rounds: Size, found: [Route]) -> (List<Route>
   if not morning.house.has_home_alone_limit() { return (found, found.map(route => route.times)) }
   if put_off.times(morning, found) is some(times) { return (found, times) }
 
-  routes = search.best_routes(morning, rounds, minds_limits: true)
+  routes = search.best_routes(morning, rounds, :within_limits)
   (routes, put_off.times(morning, routes) else panic("the search's routes can keep the limits"))
 }

@@ -13,7 +13,7 @@ pub fn times(morning: Morning, routes: [Route]) -> List<List<Int>>? {
   everyone: List<Size> = List.filled_by(house.children.size, who => who)
   staying = everyone.filter(who => not routes.any(route => route.takes(who)))
   staying_limit = minding.limit_of_staying(house, staying)
-  var patience = Patience {}
+  var patience = Patience.endless()
   var leeways = routes.map(route => route.leeway(morning))
   var drivers = List.filled_by(routes.size, at => Errands.of(morning, routes[at], leeways[at]))
   if not minding.can_keep_limits(house, drivers, staying_limit, edit patience) { return none }

@@ -5,8 +5,7 @@
 import random { Rng }
 import ./household { Household }
 import ./insertion
-import ./judge { Judge }
-import ./minding { Patience }
+import ./judge { Judge, Mode }
 import ./morning { Morning }
 import ./notebook { Notebook }
 import ./parties { Party, parties_going }
@@ -27,14 +26,11 @@ const chance_to_overlook = 0.1
 // the search climb out of a dead end. The allowance shrinks to nothing by the last round.
 const first_allowance = 12
 
-// This takes a few seconds, and a small household seldom needs it all.
-const patience_in_rounds = Patience { left: 3_000_000_000 }
-
 // Returns the best routes found in this many rounds for each way of sharing out the cars. The same
-// household always gives the same routes. With `minds_limits`, they can be timed so that no child
+// household always gives the same routes. With `:within_limits`, they can be timed so that no child
 // is at home with no adult for too long.
-pub fn best_routes(morning: Morning, rounds: Size, minds_limits: Bool = false) -> List<Route> {
-  var rng = random.new(0), judge = Judge(minds_limits, patience_in_rounds)
+pub fn best_routes(morning: Morning, rounds: Size, mode: Mode = :ignoring_limits) -> List<Route> {
+  var rng = random.new(0), judge = Judge.hasty(mode)
   var notebook = Notebook.for_household(morning.house)
   goal = unbeatable_score(morning)
   var drafts = List<Draft>()
@@ -117,7 +113,12 @@ fn improve(
     if best.score() == goal { break }
 
     var next = current.without(morning, related_parties(morning, parties, edit rng)) else continue
-    staying = if judge.minds_limits { guess_who_stays(current.waiting, edit rng) } else { [] }
+    staying = if judge.mode is :within_limits {
+      guess_who_stays(current.waiting, edit rng)
+    } else {
+      []
+    }
+
     next.replan(morning, chance_to_overlook, staying, edit rng, edit judge, edit notebook)
     if not judge.allows(morning, next.routes[0], next.routes[1..], children_in(next.waiting)) {
       continue
@@ -132,7 +133,7 @@ fn improve(
   }
 
   // Nobody stays out just because their place was overlooked, or was hard to time.
-  var careful = Judge(judge.minds_limits, Patience {})
+  var careful = Judge.careful(judge.mode)
   best.replan(morning, 0.0, children_in(best.waiting), edit rng, edit careful, edit notebook)
   best.fill_up(morning, edit careful)
   while best.make_way(morning, parties, edit careful) { best.fill_up(morning, edit careful) }

@@ -7,7 +7,8 @@ import ./samples { along_a_road, as_siblings, at, child }
 
 // The children left out, and the minutes driven.
 fn outcome(morning: Morning, rounds: Size) -> (Int, Int) {
-  routes = best_routes(morning, rounds, morning.house.has_home_alone_limit())
+  mode: Mode = if morning.house.has_home_alone_limit() { :within_limits } else { :ignoring_limits }
+  routes = best_routes(morning, rounds, mode)
   taken = routes.sum(route => route.order.size / 2)
   (morning.house.children.size - taken, routes.sum(route => route.cost.driving))
 }
@@ -77,7 +78,7 @@ test "stopping at a plan that can't be beaten changes no plan" {
     if seed % 3 == 0 { morning = generated.with_some_off(morning, seed) }
     goal = unbeatable_score(morning) else continue
     var rng = random.new(0)
-    var judge = Judge(false, Patience {})
+    var judge = Judge.careful(:ignoring_limits)
     var notebook = Notebook.for_household(morning.house)
     drafts = lineups(morning.house)
       .map(crews => improve(morning, crews, 20, none, edit rng, edit judge, edit notebook))
@@ -256,7 +257,7 @@ test "however short the search, nobody is left out who would fit within every li
   for seed in 0..600 {
     everyone = generated.brief(seed, 2 + seed % 5)
     morning = if is_anyone_off { generated.with_some_off(everyone, seed) } else { everyone }
-    routes = best_routes(morning, seed % 2 * 10, true)
+    routes = best_routes(morning, seed % 2 * 10, :within_limits)
     for party in parties_going(morning.house) {
       if party.size > 2 or routes.any(route => route.takes(party[0])) { continue }
       fitting =
@@ -287,6 +288,6 @@ test "siblings get in at home in whichever order keeps an adult there" {
   morning.house.adults[1].back_by = at(7, 42)
 
   run = Route.of(morning, Crew { adult: 0, car: 0 }, orderings.order("Aa")) else panic("Kai fits")
-  var routes: List<Route> = [run], judge = Judge(true, Patience {})
+  var routes: List<Route> = [run], judge = Judge.careful(:within_limits)
   expect find_room(morning, edit routes, [1, 2], [3], edit judge)
 }
