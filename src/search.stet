@@ -19,6 +19,18 @@ type Draft { routes: List<Route>, waiting: List<Party> }
 data Score { left_out: Int, cost: Cost }
 Score is Ordered
 
+// What lasts from one way of sharing out the cars to the next. The search stops early if it reaches
+// its `goal`.
+type Search {
+  morning: read Morning,
+  parties: List<Party>,
+  rounds: Size,
+  goal: Score?,
+  rng: Rng,
+  judge: Judge,
+  notebook: Notebook,
+}
+
 const most_removed = 12  // parties in one round
 const chance_to_overlook = 0.1
 
@@ -30,17 +42,26 @@ const first_allowance = 12
 // household always gives the same routes. With `:within_limits`, they can be timed so that no child
 // is at home with no adult for too long.
 pub fn best_routes(morning: Morning, rounds: Size, mode: Mode = :ignoring_limits) -> List<Route> {
-  var rng = random.new(0), judge = Judge.hasty(mode)
-  var notebook = Notebook.for_household(morning.house)
-  goal = unbeatable_score(morning)
-  var drafts = List<Draft>()
+  var search = Search(morning, rounds, mode), drafts = List<Draft>()
   for crews in lineups(morning.house) {
-    drafts.push(improve(morning, crews, rounds, goal, edit rng, edit judge, edit notebook))
-    if drafts.last()?.score() == goal { break }
+    drafts.push(search.best_draft(crews))
+    if drafts.last()?.score() == search.goal { break }
   }
 
   best = drafts.min_by(draft => draft.score()) else return []
   best.routes
+}
+
+fn Search.new(morning: Morning, rounds: Size, mode: Mode) -> Search {
+  Search {
+    morning,
+    parties: parties_going(morning.house),
+    rounds,
+    goal: unbeatable_score(morning),
+    rng: random.new(0),
+    judge: Judge.hasty(mode),
+    notebook: Notebook.for_household(morning.house),
+  }
 }
 
 // If everyone goes from home to one school, nothing beats taking them straight there in full loads.
@@ -94,50 +115,56 @@ fn lineups(house: Household) -> List<List<Crew>> {
   found
 }
 
-fn improve(
-  morning: Morning,
-  crews: [Crew],
-  rounds: Size,
-  goal: Score?,
-  edit rng: Rng,
-  edit judge: Judge,
-  edit notebook: Notebook,
-) -> Draft {
-  parties = parties_going(morning.house)
-  var current = Draft { routes: crews.map(crew => Route.empty(crew)), waiting: parties }
-  if parties.is_empty() { return Draft { routes: [], waiting: [] } }
+fn Search.best_draft(edit self, crews: [Crew]) -> Draft {
+  if @parties.is_empty() { return Draft { routes: [], waiting: [] } }
 
-  current.replan(morning, 0.0, children_in(current.waiting), edit rng, edit judge, edit notebook)
+  var best = @best_of_rounds(crews)
+  @last_pass(edit best)
+  best
+}
+
+fn Search.best_of_rounds(edit self, crews: [Crew]) -> Draft {
+  var current = Draft { routes: crews.map(crew => Route.empty(crew)), waiting: @parties }
+  @replan(edit current, 0.0, children_in(@parties))
   var best = current
-  for round in 0..rounds {
-    if best.score() == goal { break }
+  for round in 0..@rounds {
+    if best.score() == @goal { break }
 
-    var next = current.without(morning, related_parties(morning, parties, edit rng)) else continue
-    staying = if judge.mode is :within_limits {
-      guess_who_stays(current.waiting, edit rng)
-    } else {
-      []
-    }
-
-    next.replan(morning, chance_to_overlook, staying, edit rng, edit judge, edit notebook)
-    if not judge.allows(morning, next.routes[0], next.routes[1..], children_in(next.waiting)) {
-      continue
-    }
-
+    next = @replan_related(current) else continue
     if next.score() < best.score() { best = next }
 
-    allowance = rng.below(1 + first_allowance * (rounds - round) / rounds)
+    allowance = @rng.below(1 + first_allowance * (@rounds - round) / @rounds)
     var passing = current.score()
     passing.cost.driving += allowance
     if next.score() <= passing { current = next }
   }
 
-  // Nobody stays out just because their place was overlooked, or was hard to time.
-  var careful = Judge.careful(judge.mode)
-  best.replan(morning, 0.0, children_in(best.waiting), edit rng, edit careful, edit notebook)
-  best.fill_up(morning, edit careful)
-  while best.make_way(morning, parties, edit careful) { best.fill_up(morning, edit careful) }
   best
+}
+
+// One round takes some related parties out, and replans them with those who were waiting. Returns
+// none if the routes don't work without them, or if the result leaves a child alone too long.
+fn Search.replan_related(edit self, draft: Draft) -> Draft? {
+  var next = try draft.without(@morning, related_parties(@morning, @parties, edit @rng))
+  staying: List<Size> = match @judge.mode {
+    :within_limits => guess_who_stays(draft.waiting, edit @rng)
+    :ignoring_limits => []
+  }
+
+  @replan(edit next, chance_to_overlook, staying)
+  is_allowed = @judge.allows(@morning, next.routes[0], next.routes[1..], children_in(next.waiting))
+  if is_allowed { next } else { none }
+}
+
+// Sees that nobody stays out just because their place was overlooked, or was hard to time. The
+// hasty judge is put back afterward, since its patience is for the whole search.
+fn Search.last_pass(edit self, edit draft: Draft) {
+  careful = Judge.careful(@judge.mode)
+  hasty = replace(edit @judge, careful)
+  @replan(edit draft, 0.0, children_in(draft.waiting))
+  draft.fill_up(@morning, edit @judge)
+  while draft.make_way(@morning, @parties, edit @judge) { draft.fill_up(@morning, edit @judge) }
+  @judge = hasty
 }
 
 fn children_in(parties: [Party]) -> List<Size> { parties.flat_map(party => party) }
@@ -183,12 +210,10 @@ fn Draft.make_way(edit self, morning: Morning, parties: [Party], edit judge: Jud
 
       staying =
         children_in(@waiting[..which]) + children_in(@waiting[which + 1..]) + children_in(riders)
-      own = weave.with_party_anywhere(
-        morning,
-        Route.empty(@routes[at].crew),
-        @waiting[which],
-        route => { judge.allows(morning, route, others(@routes, at), staying) },
-      )
+      emptied = Route.empty(@routes[at].crew)
+      own = weave.with_party_anywhere(morning, emptied, @waiting[which], route => {
+        judge.allows(morning, route, others(@routes, at), staying)
+      })
 
       @routes[at] = own else continue
       _ = @waiting.remove(which)
@@ -279,48 +304,40 @@ fn Draft.without(self, morning: Morning, removed: [Party]) -> Draft? {
 
 // Takes the waiting parties in a random order, and puts each where it adds least, if it fits.
 // Until a child's turn comes, their limit on time alone only counts if they're `staying`.
-fn Draft.replan(
-  edit self,
-  morning: Morning,
-  overlooking: F64,
-  take staying: List<Size>,
-  edit rng: Rng,
-  edit judge: Judge,
-  edit notebook: Notebook,
-) {
-  var parties = replace(edit @waiting, [])
-  rng.shuffle(edit parties)
+fn Search.replan(edit self, edit draft: Draft, overlooking: F64, take staying: List<Size>) {
+  var parties = replace(edit draft.waiting, [])
+  @rng.shuffle(edit parties)
 
   // Once a child who's left at home would be over their limit, there's no use in trying the rest.
   var is_hopeless = false
   for edit party in parties {
     if is_hopeless {
-      @waiting.push(party)
+      draft.waiting.push(party)
       continue
     }
 
-    rng.shuffle(edit party)
+    @rng.shuffle(edit party)
     staying.retain(child => not party.has(child))
     var offers = List<(Size, Route)>()
-    for at, route in @routes {
+    for at, route in draft.routes {
       grown = insertion.with_party(
-        morning,
+        @morning,
         route,
         party,
-        edit notebook,
-        () => rng.chance(overlooking),
-        offer => judge.allows(morning, offer, others(@routes, at), staying),
+        edit @notebook,
+        () => @rng.chance(overlooking),
+        offer => @judge.allows(@morning, offer, others(draft.routes, at), staying),
       )
 
       offers.push((at, grown else continue))
     }
 
-    if offers.min_by(((at, grown)) => added_cost(@routes[at], grown)) is some((at, grown)) {
-      @routes[at] = grown
+    if offers.min_by(((at, grown)) => added_cost(draft.routes[at], grown)) is some((at, grown)) {
+      draft.routes[at] = grown
     } else {
-      @waiting.push(party.sorted())
+      draft.waiting.push(party.sorted())
       staying.extend(party)
-      is_hopeless = not judge.allows(morning, @routes[0], @routes[1..], staying)
+      is_hopeless = not @judge.allows(@morning, draft.routes[0], draft.routes[1..], staying)
     }
   }
 }

@@ -77,11 +77,8 @@ test "stopping at a plan that can't be beaten changes no plan" {
 
     if seed % 3 == 0 { morning = generated.with_some_off(morning, seed) }
     goal = unbeatable_score(morning) else continue
-    var rng = random.new(0)
-    var judge = Judge.careful(:ignoring_limits)
-    var notebook = Notebook.for_household(morning.house)
-    drafts = lineups(morning.house)
-      .map(crews => improve(morning, crews, 20, none, edit rng, edit judge, edit notebook))
+    var unstopped = Search { ..Search(morning, 20, :ignoring_limits), goal: none }
+    drafts = lineups(morning.house).map(crews => unstopped.best_draft(crews))
     best = drafts.min_by(draft => draft.score()) else continue
     expect best.score() >= goal and best_routes(morning, 20) == best.routes
     if best.score() == goal { stopped += 1 }
