@@ -60,7 +60,8 @@ fn with_child(
     at_best = Cost { driving: route.cost.driving + opening.added, riding }
     if found.count(other => other.cost <= at_best) >= wanted { continue }
 
-    grown = trial.outcome(morning, route, child) else continue
+    trial.work_out(morning, route, child)
+    grown = trial.outcome else continue
     if found.count(other => other.cost <= grown.cost) >= wanted or not allows(grown) { continue }
     found.push(grown)
     last_added = opening.added

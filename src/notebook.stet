@@ -8,8 +8,13 @@ import ./morning { Morning }
 import ./openings { Opening }
 import ./route { Crew, Route }
 
-// An opening, and the route that it makes, once that's been worked out.
-pub type Trial { pub readonly opening: Opening, is_done: Bool = false, made: Frozen<Route>? = none }
+// An opening, and the route that it makes.
+pub type Trial {
+  pub readonly opening: Opening,
+  // It's none until `work_out` is called, and stays none if the route would break a rule.
+  pub readonly outcome: Frozen<Route>? = none,
+  is_worked_out: Bool = false,
+}
 
 // Keeps one morning's trials.
 pub type Notebook {
@@ -52,18 +57,15 @@ fn new_trials(morning: Morning, route: Route, child: Size) -> List<Trial> {
   openings.list(morning, adult, car, route.order, child).map(opening => Trial { opening })
 }
 
-// Takes the route and child that the trial is for. Returns the route with the child in the opening,
-// or none if that breaks a rule.
-pub fn Trial.outcome(edit self, morning: Morning, route: Route, child: Size) -> Frozen<Route>? {
-  if not @is_done {
-    var order = List<Event>()
-    order.reserve(route.order.size + 2)
-    order.extend(route.order)
-    order.insert(@opening.off, Event { child, action: :drop_off })
-    order.insert(@opening.on, Event { child, action: :pick_up })
-    if Route.of(morning, route.crew, order) is some(made) { @made = Frozen.of(made) }
-    @is_done = true
-  }
+// Takes the route and child that the trial is for. Only the first call does any work.
+pub inline fn Trial.work_out(edit self, morning: Morning, route: Route, child: Size) {
+  if @is_worked_out { return }
 
-  @made
+  var order = List<Event>()
+  order.reserve(route.order.size + 2)
+  order.extend(route.order)
+  order.insert(@opening.off, Event { child, action: :drop_off })
+  order.insert(@opening.on, Event { child, action: :pick_up })
+  if Route.of(morning, route.crew, order) is some(made) { @outcome = Frozen.of(made) }
+  @is_worked_out = true
 }
