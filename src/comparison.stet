@@ -2,8 +2,8 @@
 import unicode
 import ./morning { Morning }
 import ./old_plan { Fault, OldPlan }
-import ./plan { Plan }
-import ./report
+import ./plan { Plan, time_at_the_wheel }
+import ./wording
 
 pub fn describe(plan: Plan, before: OldPlan) -> Text {
   var text = "Compared with the old plan, in minutes\n"
@@ -39,10 +39,10 @@ fn rows(plan: Plan, before: OldPlan) -> List<List<Text>> {
 }
 
 fn all_driving(plan: Plan) -> Int {
-  claim result == plan.runs.sum(run => report.time_at_the_wheel(plan.morning, run.stops))
+  claim result == plan.runs.sum(run => time_at_the_wheel(plan.morning, run.stops))
 
   var total = 0
-  for run in plan.runs { total += report.driving(plan.morning, run) }
+  for run in plan.runs { total += run.driving(plan.morning) }
   total
 }
 
@@ -105,16 +105,16 @@ fn describe_fault(morning: Morning, fault: Fault) -> Text {
   match fault {
     :too_long(who, minutes) => {
       child = house.children[who]
-      "{child.name} rides for {report.minutes(minutes)}, and the limit is {child.ride_limit}"
+      "{child.name} rides for {wording.minutes(minutes)}, and the limit is {child.ride_limit}"
     }
     :not_approved(who, adult) =>
       "{house.adults[adult].name} isn't approved to drive {house.children[who].name}"
     :no_seats(car) => "Not every child in {house.cars[car].name} has a suitable seat"
-    :split(who) => "{report.party_names(morning, who)} don't travel together"
+    :split(who) => "{wording.party_names(house, who)} don't travel together"
     :left_alone(who, minutes) => {
       child = house.children[who]
       limit = child.home_alone_limit else panic("only a child with a limit can be over it")
-      "{child.name} is at home with no adult for {report.minutes(minutes)}, and the limit is {limit}"
+      "{child.name} is at home with no adult for {wording.minutes(minutes)}, and the limit is {limit}"
     }
   }
 }

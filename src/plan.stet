@@ -184,6 +184,28 @@ pub fn Plan.misses_a_ride(self) -> Bool {
   any who, child in @morning.house.children { @rides[who] is none and not child.is_off }
 }
 
+// The drives between a run's stops, added up, without the time spent at any of them.
+pub spec fn time_at_the_wheel(morning: Morning, stops: [Stop]) -> Int {
+  range_list(1, stops.size).sum(at => {
+    if 1 <= at < stops.size {
+      morning.minutes_driven(stops[at - 1].place, stops[at].place)
+    } else {
+      0
+    }
+  })
+}
+
+pub fn Run.driving(self, morning: Morning) -> Int {
+  claim result == time_at_the_wheel(morning, @stops)
+
+  var total = 0
+  for at in 1..@stops.size {
+    total += morning.drive(@stops[at - 1].place, @stops[at].place)
+  }
+
+  total
+}
+
 fn check_run(morning: Morning, run: Run) -> Bool {
   claim result == can_be_driven(morning, run)
 

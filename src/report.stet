@@ -6,9 +6,9 @@ import ./home_alone { Stretch }
 import ./household { Household }
 import ./morning { Morning }
 import ./obstacles
-import ./parties
-import ./plan { Plan, Run, Stop }
+import ./plan { Plan }
 import ./slow_drives { Drive }
+import ./wording { listed, minutes, party_names }
 
 // The child has no ride, and isn't off.
 spec fn is_missing(plan: Plan, who: Int) -> Bool {
@@ -159,43 +159,6 @@ fn describe_stretches(stretches: [Stretch]) -> Text {
   stretches.map(stretch => "{clock.show(stretch.from)} to {clock.show(stretch.until)}").join(", ")
 }
 
-pub fn minutes(count: Int) -> Text { count.with_noun("minute") }
-
-// Names the child, and any siblings that they travel with.
-pub fn party_names(morning: Morning, who: Size) -> Text {
-  listed(parties.party_of(morning.house, who).map(member => morning.house.children[member].name))
-}
-
-// Joins names as in "Mia, Leo and Kai".
-fn listed(names: [Text]) -> Text {
-  claim every name in names { result.contains(name) }
-
-  if names.size < 2 { return names.join("") }
-  "{names[..names.size - 1].join(", ")} and {names[names.size - 1]}"
-}
-
-// The drives between a run's stops, added up, without the time spent at any of them.
-pub spec fn time_at_the_wheel(morning: Morning, stops: [Stop]) -> Int {
-  range_list(1, stops.size).sum(at => {
-    if 1 <= at < stops.size {
-      morning.minutes_driven(stops[at - 1].place, stops[at].place)
-    } else {
-      0
-    }
-  })
-}
-
-pub fn driving(morning: Morning, run: Run) -> Int {
-  claim result == time_at_the_wheel(morning, run.stops)
-
-  var total = 0
-  for at in 1..run.stops.size {
-    total += morning.drive(run.stops[at - 1].place, run.stops[at].place)
-  }
-
-  total
-}
-
 fn describe_run(plan: Plan, which: Size) -> Text {
   house = plan.morning.house
   run = plan.runs[which]
@@ -208,7 +171,7 @@ fn describe_run(plan: Plan, which: Size) -> Text {
   }
 
   crew = "{house.adults[run.adult].name}, in {house.cars[run.car].name}"
-  "{crew}: {minutes(driving(plan.morning, run))} of driving\n" + unicode.format_table(rows, [])
+  "{crew}: {minutes(run.driving(plan.morning))} of driving\n" + unicode.format_table(rows, [])
 }
 
 // Drop-offs are listed first, since they may free a seat for a pickup.
@@ -262,7 +225,7 @@ fn unarranged(plan: Plan) -> Text {
 fn explain(morning: Morning, who: Size) -> Text {
   children = morning.house.children
   child = children[who]
-  party = party_names(morning, who)
+  party = party_names(morning.house, who)
   match obstacles.obstacle_for(morning, who) {
     :no_driver => "No approved driver has a car to drive"
     :no_seat => "No car that an approved driver may use has a seat that fits \"{child.seat_kind}\""

@@ -235,5 +235,3 @@ test "each child is printed once, at the plan's times or as having no ride" (see
     expect mentions.filter(mention => mention.contains(rider.name)) == expected
   }
 }
-
-expect listed(["Mia"]) == "Mia" and listed(["Mia", "Leo", "Kai"]) == "Mia, Leo and Kai"

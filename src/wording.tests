@@ -1,0 +1,1 @@
+expect listed(["Mia"]) == "Mia" and listed(["Mia", "Leo", "Kai"]) == "Mia, Leo and Kai"
