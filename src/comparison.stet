@@ -6,16 +6,17 @@ import ./plan { Plan, time_at_the_wheel }
 import ./wording
 
 pub fn describe(plan: Plan, before: OldPlan) -> Text {
+  var sections: List<Text> = [table_section(plan, before)]
+  if not before.faults.is_empty() { sections.push(faults_section(plan.morning, before.faults)) }
+  wording.with_blank_lines(sections)
+}
+
+fn table_section(plan: Plan, before: OldPlan) -> Text {
   var text = "Compared with the old plan, in minutes\n"
   text.add(unicode.format_table(rows(plan, before), [:left, :right, :right, :right, :right]))
 
   if plan.rides.map(ride => ride is none) != before.rides.map(ride => ride is none) {
     text.add("  The plans take different children. \"All rides\" counts those who are in both.\n")
-  }
-
-  if not before.faults.is_empty() {
-    text.add("\nThe old plan breaks rules that the new one keeps\n")
-    for fault in before.faults { text.add("  {describe_fault(plan.morning, fault)}.\n") }
   }
 
   text
@@ -98,6 +99,12 @@ fn ride_minutes(plan: Plan, who: Size) -> Int? {
   ride = try plan.rides[who]
   stops = plan.runs[ride.run].stops
   stops[ride.off].time - stops[ride.on].time
+}
+
+fn faults_section(morning: Morning, faults: [Fault]) -> Text {
+  var text = "The old plan breaks rules that the new one keeps\n"
+  for fault in faults { text.add("  {describe_fault(morning, fault)}.\n") }
+  text
 }
 
 fn describe_fault(morning: Morning, fault: Fault) -> Text {

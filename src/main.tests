@@ -256,7 +256,7 @@ test "from any file to its page, every rule is kept" (seed: Int, size: u8) with 
       expect ran.stdout.count("  {child.name} has no ride from ") == Int(not taken.has(who))
     }
 
-    section = page.times_alone(morning, ran.stdout)
+    section = page.home_alone_section(morning, ran.stdout)
     expect ran.stdout.count("At home with no adult") == Int(not section.is_empty())
     expect section.is_empty() or ran.stdout.contains("\n\n{section}\nCompared with")
     expect ran.exit_code == if taken.size == morning.house.children.size { 0 } else { 1 }
@@ -298,7 +298,7 @@ test "with some children off, every rule is still kept" (seed: Int, size: u8) wi
 
     (at, section) = off_section(morning, ran)
     expect ran.stdout[at..].starts_with(section)
-    expect ran.stdout.contains("\n\n{page.times_alone(morning, ran.stdout)}\nCompared with")
+    expect ran.stdout.contains("\n\n{page.home_alone_section(morning, ran.stdout)}\nCompared with")
 
     needed = morning.house.children.count(child => not child.is_off)
     expect ran.exit_code == if taken.size == needed { 0 } else { 1 }
@@ -349,7 +349,7 @@ test "slow drives add their section and change nothing else" (seed: Int, size: u
 
       var expected = plain.stdout
       before_runs = if plain.exit_code == 0 { 0 } else { expected.cut_text("\n\n").0.size + 2 }
-      expected.insert(before_runs, page.drives_to_time(morning, estimates, plain.stdout))
+      expected.insert(before_runs, page.drives_to_time_section(morning, estimates, plain.stdout))
       expect run_command("family.json --rounds 10") == CommandResult { ..plain, stdout: expected }
     },
   )

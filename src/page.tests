@@ -43,7 +43,11 @@ pub fn expect_safe_runs(morning: Morning, page: Str) -> List<Size> {
 
 // Works out the section TIME THESE DRIVES from the printed runs. It's empty if there should be
 // none.
-pub fn drives_to_time(morning: Morning, estimates: [List<DriveMinutes>], page: Str) -> Text {
+pub fn drives_to_time_section(
+  morning: Morning,
+  estimates: [List<DriveMinutes>],
+  page: Str,
+) -> Text {
   house = morning.house
   var known = Set<(Size, Size)>(), listed = ""
   for drive in house.timed_drives {
@@ -79,7 +83,7 @@ pub fn drives_to_time(morning: Morning, estimates: [List<DriveMinutes>], page: S
 
 // Holds the printed runs to the limits, and works out the section "At home with no adult" from
 // them. It's empty if there should be none.
-pub fn times_alone(morning: Morning, page: Str) -> Text {
+pub fn home_alone_section(morning: Morning, page: Str) -> Text {
   house = morning.house
   var section = ""
   for child in house.children {

@@ -8,7 +8,7 @@ import ./morning { Morning }
 import ./obstacles
 import ./plan { Plan }
 import ./slow_drives { Drive }
-import ./wording { listed, minutes, party_names }
+import ./wording { listed, minutes, party_names, with_blank_lines }
 
 // The child has no ride, and isn't off.
 spec fn is_missing(plan: Plan, who: Int) -> Bool {
@@ -72,131 +72,17 @@ pub fn describe(plan: Plan) -> Text {
   claim names_those_off(result, plan)
   claim asks_for_times(result, plan)
 
-  var rest = drives_to_time(plan) + describe_runs(plan)
-  if off_today(plan.morning.house) is some(line) { rest = above(line, rest) }
-  if plan.misses_a_ride() { above(unarranged(plan), rest) } else { rest }
-}
-
-// With no adults there may be no `rest`, and then the comparison brings the blank line.
-fn above(section: Str, rest: Str) -> Text {
-  if rest.is_empty() { section } else { section + "\n" + rest }
-}
-
-fn off_today(house: Household) -> Text? {
-  names = house.children.filter(child => child.is_off).map(child => child.name)
-  if names.is_empty() { none } else { "Off school today: {listed(names)}\n" }
-}
-
-// Returns the section and the blank line that follows it, or nothing.
-fn drives_to_time(plan: Plan) -> Text {
-  claim asks_for_times(result, plan)
-  claim if not slow_drives.has_slow_drive(plan.morning) { result.is_empty() }
-
-  morning = plan.morning
-  slowest = slow_drives.slowest(morning) else return ""
-  drives = slow_drives.only_estimated(plan)
-  if drives.is_empty() { return "" }
-
-  timed = morning.house.timed_drives[slowest]
-  (from, to) = (morning.house.places[timed.from].name, morning.house.places[timed.to].name)
-  var text = "TIME THESE DRIVES\n  You timed {from} to {to} at {minutes(timed.minutes)}"
-  text.add(", and its estimate is {morning.estimates[slowest]}.\n")
-  text.add("  These drives are only estimated, so they may take longer too:\n")
-  for drive in drives { text.add(describe_drive(morning, drive)) }
-  text + "\n"
-}
-
-fn describe_drive(morning: Morning, drive: Drive) -> Text {
-  (from, to) = (morning.house.places[drive.from].name, morning.house.places[drive.to].name)
-  "    {from} to {to}: {minutes(morning.drive(drive.from, drive.to))}\n"
-}
-
-fn describe_runs(plan: Plan) -> Text {
+  house = plan.morning.house
   var sections = List<Text>()
-  for at, adult in plan.morning.house.adults {
-    sections.push(match plan.runs.find_where(run => run.adult == at) {
-      some(run) => describe_run(plan, run)
-      none => "{adult.name} has no run.\n"
-    })
-  }
-
-  if plan.morning.house.has_home_alone_limit() { sections.push(times_alone(plan)) }
-  sections.join("\n")
+  if plan.misses_a_ride() { sections.push(not_arranged_section(plan)) }
+  if off_school_section(house) is some(section) { sections.push(section) }
+  if drives_to_time_section(plan) is some(section) { sections.push(section) }
+  sections.append(List.filled_by(house.adults.size, adult => run_section(plan, adult)))
+  if house.has_home_alone_limit() { sections.push(home_alone_section(plan)) }
+  with_blank_lines(sections)
 }
 
-fn times_alone(plan: Plan) -> Text {
-  var text = "At home with no adult\n"
-  for who, child in plan.morning.house.children {
-    limit = child.home_alone_limit else continue
-    text.add("  {child.name}: {time_alone(plan, who, limit) else "never"}\n")
-  }
-
-  text
-}
-
-// Returns none just if the child is never left.
-fn time_alone(plan: Plan, who: Size, limit: Int) -> Text? {
-  claim (result is not none)
-    == home_alone.is_ever_left(plan.morning.house, plan.runs, who, plan.rides[who])
-
-  house = plan.morning.house
-  counted = home_alone.stretches(house, plan.runs, who, plan.rides[who])
-  in_gaps = home_alone.in_gaps(house, plan.runs, who, plan.rides[who])
-  if counted.is_empty() and in_gaps.is_empty() { return none }
-
-  total = home_alone.total(house, plan.runs, who, plan.rides[who])
-  var text = "{minutes(total)} of the {limit} allowed"
-  if not counted.is_empty() { text.add(" ({describe_stretches(counted)})") }
-  if not in_gaps.is_empty() {
-    text.add("\n    Also alone between the adults' hours, which isn't counted: ")
-    text.add(describe_stretches(in_gaps))
-  }
-
-  text
-}
-
-fn describe_stretches(stretches: [Stretch]) -> Text {
-  stretches.map(stretch => "{clock.show(stretch.from)} to {clock.show(stretch.until)}").join(", ")
-}
-
-fn describe_run(plan: Plan, which: Size) -> Text {
-  house = plan.morning.house
-  run = plan.runs[which]
-  var rows = List<List<Text>>()
-  for at, stop in run.stops {
-    for line, job in jobs_at(plan, which, at) {
-      (time, place) = (clock.show(stop.time), house.places[stop.place].name)
-      rows.push(if line == 0 { ["  {time}", place, job] } else { ["", "", job] })
-    }
-  }
-
-  crew = "{house.adults[run.adult].name}, in {house.cars[run.car].name}"
-  "{crew}: {minutes(run.driving(plan.morning))} of driving\n" + unicode.format_table(rows, [])
-}
-
-// Drop-offs are listed first, since they may free a seat for a pickup.
-fn jobs_at(plan: Plan, which: Size, stop: Size) -> List<Text> {
-  house = plan.morning.house
-  run = plan.runs[which]
-  var drop_offs = List<Text>(), pickups = List<Text>()
-  for who, entry in plan.rides {
-    ride = entry else continue
-    if ride.run != which { continue }
-
-    name = house.children[who].name
-    if ride.on == stop {
-      pickups.push("Pick up {name} (seat: {house.cars[run.car].seats[ride.seat].name})")
-    } else if ride.off == stop {
-      drop_offs.push("Drop off {name}")
-    }
-  }
-
-  jobs = drop_offs + pickups
-  if not jobs.is_empty() { return jobs }
-  if stop == 0 or run.stops[stop - 1].place == house.home { ["Set off"] } else { ["Back home"] }
-}
-
-fn unarranged(plan: Plan) -> Text {
+fn not_arranged_section(plan: Plan) -> Text {
   claim names_missing_rides(result, plan)
 
   house = plan.morning.house
@@ -244,4 +130,106 @@ fn explain(morning: Morning, who: Size) -> Text {
       "{party} could go if others stayed behind{minded}, but no plan was found for everyone"
     }
   }
+}
+
+fn off_school_section(house: Household) -> Text? {
+  names = house.children.filter(child => child.is_off).map(child => child.name)
+  if names.is_empty() { none } else { "Off school today: {listed(names)}\n" }
+}
+
+fn drives_to_time_section(plan: Plan) -> Text? {
+  claim asks_for_times(result else "", plan)
+  claim if not slow_drives.has_slow_drive(plan.morning) { result is none }
+
+  morning = plan.morning
+  slowest = try slow_drives.slowest(morning)
+  drives = slow_drives.only_estimated(plan)
+  if drives.is_empty() { return none }
+
+  timed = morning.house.timed_drives[slowest]
+  (from, to) = (morning.house.places[timed.from].name, morning.house.places[timed.to].name)
+  var text = "TIME THESE DRIVES\n  You timed {from} to {to} at {minutes(timed.minutes)}"
+  text.add(", and its estimate is {morning.estimates[slowest]}.\n")
+  text.add("  These drives are only estimated, so they may take longer too:\n")
+  for drive in drives { text.add(describe_drive(morning, drive)) }
+  text
+}
+
+fn describe_drive(morning: Morning, drive: Drive) -> Text {
+  (from, to) = (morning.house.places[drive.from].name, morning.house.places[drive.to].name)
+  "    {from} to {to}: {minutes(morning.drive(drive.from, drive.to))}\n"
+}
+
+fn run_section(plan: Plan, adult: Size) -> Text {
+  house = plan.morning.house
+  driver = house.adults[adult].name
+  which = plan.runs.find_where(run => run.adult == adult) else return "{driver} has no run.\n"
+  run = plan.runs[which]
+  var rows = List<List<Text>>()
+  for at, stop in run.stops {
+    for line, job in jobs_at(plan, which, at) {
+      (time, place) = (clock.show(stop.time), house.places[stop.place].name)
+      rows.push(if line == 0 { ["  {time}", place, job] } else { ["", "", job] })
+    }
+  }
+
+  crew = "{driver}, in {house.cars[run.car].name}"
+  "{crew}: {minutes(run.driving(plan.morning))} of driving\n" + unicode.format_table(rows, [])
+}
+
+// Drop-offs are listed first, since they may free a seat for a pickup.
+fn jobs_at(plan: Plan, which: Size, stop: Size) -> List<Text> {
+  house = plan.morning.house
+  run = plan.runs[which]
+  var drop_offs = List<Text>(), pickups = List<Text>()
+  for who, entry in plan.rides {
+    ride = entry else continue
+    if ride.run != which { continue }
+
+    name = house.children[who].name
+    if ride.on == stop {
+      pickups.push("Pick up {name} (seat: {house.cars[run.car].seats[ride.seat].name})")
+    } else if ride.off == stop {
+      drop_offs.push("Drop off {name}")
+    }
+  }
+
+  jobs = drop_offs + pickups
+  if not jobs.is_empty() { return jobs }
+  if stop == 0 or run.stops[stop - 1].place == house.home { ["Set off"] } else { ["Back home"] }
+}
+
+fn home_alone_section(plan: Plan) -> Text {
+  var text = "At home with no adult\n"
+  for who, child in plan.morning.house.children {
+    limit = child.home_alone_limit else continue
+    text.add("  {child.name}: {describe_time_alone(plan, who, limit) else "never"}\n")
+  }
+
+  text
+}
+
+// Returns none just if the child is never left.
+fn describe_time_alone(plan: Plan, who: Size, limit: Int) -> Text? {
+  claim (result is not none)
+    == home_alone.is_ever_left(plan.morning.house, plan.runs, who, plan.rides[who])
+
+  house = plan.morning.house
+  counted = home_alone.stretches(house, plan.runs, who, plan.rides[who])
+  in_gaps = home_alone.in_gaps(house, plan.runs, who, plan.rides[who])
+  if counted.is_empty() and in_gaps.is_empty() { return none }
+
+  total = home_alone.total(house, plan.runs, who, plan.rides[who])
+  var text = "{minutes(total)} of the {limit} allowed"
+  if not counted.is_empty() { text.add(" ({describe_stretches(counted)})") }
+  if not in_gaps.is_empty() {
+    text.add("\n    Also alone between the adults' hours, which isn't counted: ")
+    text.add(describe_stretches(in_gaps))
+  }
+
+  text
+}
+
+fn describe_stretches(stretches: [Stretch]) -> Text {
+  stretches.map(stretch => "{clock.show(stretch.from)} to {clock.show(stretch.until)}").join(", ")
 }

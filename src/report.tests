@@ -26,7 +26,7 @@ test "if any child has a limit, an adult with an empty car waits at home" {
   kai = Child { ..child("Kai", 0), from: 1, drivers: [0], gate_opens: 0, due_by: at(7, 24) }
   leo = Child { ..kai, name: "Leo", to: 2, gate_opens: at(8, 0), due_by: at(8, 0), ride_limit: 12 }
   mia = Child { ..child("Mia", 1), drivers: [0], ready_at: at(8, 40), home_alone_limit: 1440 }
-  expect describe_runs(planner.make_plan(along_a_road([kai, leo, mia]), 20)) == """
+  expect describe(planner.make_plan(along_a_road([kai, leo, mia]), 20)) == """
     Ann, in the van: 80 minutes of driving
       07:00  Home      Set off
       07:12  School 1  Pick up Kai (seat: seat 0)
@@ -52,7 +52,7 @@ test "each child with a limit is listed, with their minutes alone" {
   mia = Child { ..child("Mia", 1), drivers: [0], home_alone_limit: 0 }
   var morning = along_a_road([mia, child("Kai", 1), ivy])
   morning.house.adults[1].back_by = at(8, 11)
-  expect times_alone(planner.make_plan(morning, 20)) == """
+  expect home_alone_section(planner.make_plan(morning, 20)) == """
     At home with no adult
       Mia: never
       Ivy: 1 minute of the 1440 allowed (08:11 to 08:12)
@@ -80,7 +80,7 @@ test "the family is told when another adult at home would let more children go" 
   ivy = Child { ..child("Ivy", 1), drivers: [], home_alone_limit: 23 }
   var morning = along_a_road([Child { ..child("Mia", 1), drivers: [0] }, ivy])
   morning.house.adults.truncate(1)
-  expect unarranged(planner.make_plan(morning, 20)) == """
+  expect not_arranged_section(planner.make_plan(morning, 20)) == """
     NOT ARRANGED
       Mia has no ride from Home to School 1, due by 09:00.
         Mia could go if others stayed behind with an adult, but no plan was found for everyone.

@@ -1,4 +1,4 @@
-// Phrases that the runs and the comparison both use.
+// The phrases and layout that the runs and the comparison both use.
 import ./household { Household }
 import ./parties
 
@@ -15,4 +15,12 @@ pub fn listed(names: [Text]) -> Text {
 
   if names.size < 2 { return names.join("") }
   "{names[..names.size - 1].join(", ")} and {names[names.size - 1]}"
+}
+
+// Puts a blank line between sections, each of which ends its own last line.
+pub fn with_blank_lines(sections: [Text]) -> Text {
+  claim every section in sections { result.contains(section) }
+  claim if sections.size > 0 { result.starts_with(sections[0]) }
+
+  sections.join("\n")
 }
