@@ -62,22 +62,56 @@ pub fn OldPlan.of(morning: Morning) -> OldPlan {
   }
 
   house = morning.house
-  runs = OldModule.plan(house, morning.drives) catch e { fail NoOldPlan { why: e.message } }
-  rides = rides_in(morning, runs) else fail NoOldPlan { why: "its stops don't make sense" }
+  answer = OldModule.plan(house, morning.drives) catch e { fail NoOldPlan { why: e.message } }
+  rides = rides_in(morning, answer) else fail NoOldPlan { why: "its stops don't make sense" }
+  runs = answer.filter(run => not run.stops.is_empty()).map(run => TimedRun.of(house, run))
 
-  var driving = 0, faults = List<Fault>(), split = Set<Size>()
+  faults = seat_faults(house, runs)
+    + child_faults(house, rides, split_parties(house, runs))
+    + broken_limits(morning, runs)
+  OldPlan { driving: runs.sum(run => events.driving(morning, run.order)), rides, faults }
+}
+
+// An old run in the new planner's terms. `times` has an entry for each event.
+data TimedRun { crew: Crew, order: List<Event>, times: List<Int> }
+
+// At one place and minute, those who get out come first, since they free their seats.
+fn TimedRun.of(house: Household, run: OldRun) -> TimedRun {
+  var sorted = List<OldStop>()
+  for visit in run.stops.chunks_by(stop => (stop.time, event_at(stop).place(house))) {
+    sorted.append(visit.sorted_by(stop => stop.is_pickup))
+  }
+
+  TimedRun {
+    crew: Crew { adult: run.adult, car: run.car },
+    order: sorted.map(event_at),
+    times: sorted.map(stop => Int(stop.time)),
+  }
+}
+
+fn event_at(stop: OldStop) -> Event {
+  Event { child: stop.child, action: if stop.is_pickup { :pick_up } else { :drop_off } }
+}
+
+fn seat_faults(house: Household, runs: [TimedRun]) -> List<Fault> {
+  claim every fault in result { fault is :no_seats(_) }
+
+  var faults = List<Fault>()
   for run in runs {
-    invariant every fault in faults { fault is :no_seats(_) }
-
-    order = order_of(house, run)
-    driving += events.driving(morning, order)
-    split.extend(siblings.split_parties(house, order))
-    split.extend(partly_taken(house, order))
-    if seating.seats(house, house.cars[run.car], order) is none {
-      faults.push_unique(:no_seats(run.car))
+    if seating.seats(house, house.cars[run.crew.car], run.order) is none {
+      faults.push_unique(:no_seats(run.crew.car))
     }
   }
 
+  faults
+}
+
+// Goes through the children in the file's order. A party that's split is listed at its first child.
+fn child_faults(house: Household, rides: [OldRide?], take split: Set<Size>) -> List<Fault> {
+  require rides.size == house.children.size
+  claim blames_the_right_rides(house, rides, result)
+
+  var faults = List<Fault>()
   for who, child in house.children {
     invariant blames_the_right_rides(house, rides[..who], faults)
 
@@ -88,46 +122,17 @@ pub fn OldPlan.of(morning: Morning) -> OldPlan {
     if ride.minutes > child.ride_limit { faults.push(:too_long(who, ride.minutes)) }
   }
 
-  if house.has_home_alone_limit() { faults.append(broken_limits(morning, runs)) }
-  OldPlan { driving, rides, faults }
-}
-
-// At one place and minute, those who get out come first, since they free their seats.
-fn order_of(house: Household, run: OldRun) -> List<Event> {
-  var order = List<Event>()
-  for visit in run.stops.chunks_by(stop => (stop.time, event_at(stop).place(house))) {
-    order.append(visit.sorted_by(stop => stop.is_pickup).map(event_at))
-  }
-
-  order
-}
-
-fn event_at(stop: OldStop) -> Event {
-  Event { child: stop.child, action: if stop.is_pickup { :pick_up } else { :drop_off } }
-}
-
-// Gives the old runs the stops that new ones would have, and measures those.
-fn broken_limits(morning: Morning, runs: [OldRun]) -> List<Fault> {
-  claim every fault in result { fault is :left_alone(_, _) }
-
-  house = morning.house
-  var followed = Proposal { runs: [], rides: List.filled(house.children.size, none) }
-  for run in runs {
-    if run.stops.is_empty() { continue }
-    times = run.stops.map(stop => Int(stop.time))
-    any_seats: List<Size> = List.filled(times.size, 0)
-    crew = Crew { adult: run.adult, car: run.car }
-    stops.add_run(edit followed, morning, crew, order_of(house, run), times, any_seats)
-  }
-
-  var faults = List<Fault>()
-  for who, child in house.children {
-    limit = child.home_alone_limit else continue
-    minutes = home_alone.total(house, followed.runs, who, followed.rides[who])
-    if minutes > limit { faults.push(:left_alone(who, minutes)) }
-  }
-
   faults
+}
+
+fn split_parties(house: Household, runs: [TimedRun]) -> Set<Size> {
+  var split = Set<Size>()
+  for run in runs {
+    split.extend(siblings.split_parties(house, run.order))
+    split.extend(partly_taken(house, run.order))
+  }
+
+  split
 }
 
 // Lists the parties that have some of their children among these events, but not all.
@@ -140,6 +145,29 @@ fn partly_taken(house: Household, order: [Event]) -> List<Size> {
   }
 
   found
+}
+
+// Gives the old runs the stops that new ones would have, and measures those.
+fn broken_limits(morning: Morning, runs: [TimedRun]) -> List<Fault> {
+  claim every fault in result { fault is :left_alone(_, _) }
+
+  house = morning.house
+  if not house.has_home_alone_limit() { return [] }
+
+  var followed = Proposal { runs: [], rides: List.filled(house.children.size, none) }
+  for run in runs {
+    any_seats: List<Size> = List.filled(run.times.size, 0)
+    stops.add_run(edit followed, morning, run.crew, run.order, run.times, any_seats)
+  }
+
+  var faults = List<Fault>()
+  for who, child in house.children {
+    limit = child.home_alone_limit else continue
+    minutes = home_alone.total(house, followed.runs, who, followed.rides[who])
+    if minutes > limit { faults.push(:left_alone(who, minutes)) }
+  }
+
+  faults
 }
 
 // Returns none unless Python's answer names only what exists, takes nobody who's off, and picks
