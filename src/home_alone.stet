@@ -8,6 +8,9 @@ import ./plan { Ride, Run }
 
 pub data Stretch { from: Int, until: Int }
 
+// All that matters of a child's ride here.
+pub data RideTimes { pickup: Minute, drop_off: Minute }
+
 pub spec fn keeps_every_limit(house: Household, runs: [Run], rides: [Ride?]) -> Bool {
   opaque
   every who, ride in rides { is_within_limit(house, runs, who, ride) }
@@ -99,9 +102,17 @@ pub fn check_limit(house: Household, runs: [Run], who: Size, ride: Ride?) -> Boo
 pub fn total(house: Household, runs: [Run], who: Size, ride: Ride?) -> Int {
   claim result == time_alone(house, runs, who, ride)
 
+  total_by_times(house, runs, who, times_of(runs, ride))
+}
+
+// The same, for a ride that isn't part of a plan and has no seat. It's inline so that `total`'s
+// claim covers this loop.
+pub inline fn total_by_times(house: Household, runs: [Run], who: Size, times: RideTimes?) -> Int {
   var count = 0
   for minute in 0..minutes_per_day {
-    if check_alone(house, runs, who, ride, minute) { count += 1 }
+    if is_home_by_times(house, who, times, minute) and is_unminded(house, runs, minute) {
+      count += 1
+    }
   }
 
   count
@@ -153,11 +164,17 @@ inline fn stretches_where(is_wanted: fn(Minute) -> Bool) -> List<Stretch> {
 fn check_alone(house: Household, runs: [Run], who: Size, ride: Ride?, minute: Minute) -> Bool {
   claim result == is_alone(house, runs, who, ride, minute)
 
-  if not check_counted(house, minute) or not check_at_home(house, runs, who, ride, minute) {
-    return false
-  }
+  check_at_home(house, runs, who, ride, minute) and is_unminded(house, runs, minute)
+}
 
-  every adult in 0..house.adults.size { not check_in(house, runs, adult, minute) }
+// The minute counts, and no adult is in.
+fn is_unminded(house: Household, runs: [Run], minute: Minute) -> Bool {
+  claim result
+    == (is_counted(house, minute)
+      and every adult in 0..house.adults.size { not is_in(house, runs, adult, minute) })
+
+  check_counted(house, minute)
+    and every adult in 0..house.adults.size { not check_in(house, runs, adult, minute) }
 }
 
 pub fn check_counted(house: Household, minute: Minute) -> Bool {
@@ -175,12 +192,20 @@ pub fn check_at_home(
 ) -> Bool {
   claim result == is_at_home(house, runs, who, entry, minute)
 
-  child = house.children[who]
-  ride = entry else return child.from == house.home
+  is_home_by_times(house, who, times_of(runs, entry), minute)
+}
+
+fn times_of(runs: [Run], entry: Ride?) -> RideTimes? {
+  ride = try entry
   stops = runs[ride.run].stops
-  (pickup, drop_off) = (stops[ride.on], stops[ride.off])
-  if child.from == house.home and pickup.time > minute { return true }
-  child.to == house.home and drop_off.time <= minute
+  RideTimes { pickup: stops[ride.on].time, drop_off: stops[ride.off].time }
+}
+
+fn is_home_by_times(house: Household, who: Size, times: RideTimes?, minute: Minute) -> Bool {
+  child = house.children[who]
+  ride = times else return child.from == house.home
+  if child.from == house.home and ride.pickup > minute { return true }
+  child.to == house.home and ride.drop_off <= minute
 }
 
 pub fn check_in(house: Household, runs: [Run], who: Size, minute: Minute) -> Bool {

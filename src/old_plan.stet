@@ -1,14 +1,15 @@
 // What the old module would have planned, measured by the same rules as the new plan.
+import ./clock { minutes_per_day }
 import ./events { Event }
-import ./home_alone
+import ./home_alone { RideTimes }
 import ./household { Household }
 import ./morning { Morning }
 import ./old_module { OldModule, OldRun, OldStop }
-import ./plan { Proposal }
+import ./plan { Run }
 import ./route { Crew }
 import ./seating
 import ./siblings
-import ./stops
+import ./stops { Itinerary }
 
 pub data OldRide { adult: Size, minutes: Int }
 
@@ -147,27 +148,40 @@ fn partly_taken(house: Household, order: [Event]) -> List<Size> {
   found
 }
 
-// Gives the old runs the stops that new ones would have, and measures those.
 fn broken_limits(morning: Morning, runs: [TimedRun]) -> List<Fault> {
   claim every fault in result { fault is :left_alone(_, _) }
 
   house = morning.house
   if not house.has_home_alone_limit() { return [] }
 
-  var followed = Proposal { runs: [], rides: List.filled(house.children.size, none) }
-  for run in runs {
-    any_seats: List<Size> = List.filled(run.times.size, 0)
-    stops.add_run(edit followed, morning, run.crew, run.order, run.times, any_seats)
-  }
-
+  followed = runs.map(run => run.with_stops(morning))
   var faults = List<Fault>()
   for who, child in house.children {
     limit = child.home_alone_limit else continue
-    minutes = home_alone.total(house, followed.runs, who, followed.rides[who])
+    minutes = home_alone.total_by_times(house, followed, who, ride_times(runs, who))
     if minutes > limit { faults.push(:left_alone(who, minutes)) }
   }
 
   faults
+}
+
+// Gives the run the stops that a new one would have. Nothing holds it to its adult's hours, so it
+// may overhang the day. Cutting it off there loses nothing, since only minutes in someone's hours
+// count.
+fn TimedRun.with_stops(self, morning: Morning) -> Run {
+  (leaves, back) = stops.leaving_and_return(morning, @order, @times)
+  itinerary = Itinerary.of(morning, @order, @times, max(leaves, 0), min(back, minutes_per_day - 1))
+  Run { adult: @crew.adult, car: @crew.car, stops: itinerary.stops }
+}
+
+fn ride_times(runs: [TimedRun], who: Size) -> RideTimes? {
+  for run in runs {
+    off = run.order.find(Event { child: who, action: :drop_off }) else continue
+    on = events.pickup_of(run.order, off)
+    return RideTimes { pickup: run.times[on], drop_off: run.times[off] }
+  }
+
+  none
 }
 
 // Returns none unless Python's answer names only what exists, takes nobody who's off, and picks

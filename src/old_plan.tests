@@ -1,6 +1,6 @@
 import random
 import ./generated
-import ./household { Child }
+import ./household { Adult, Child }
 import ./model
 import ./old_module { OldStop }
 import ./orderings
@@ -66,6 +66,20 @@ test "a child who's off has no old ride, but their limit on time alone still cou
     rides: [none, OldRide { adult: 0, minutes: 12 }],
     faults: [:left_alone(0, 24)],
   }
+}
+
+test "an old run that overhangs the day is measured as far as the day goes" {
+  (on, off, alone) = each((5, 17, 39), (1420, 1432, 31))
+  ivy = Child { ..child("Ivy", 1), home_alone_limit: 0 }
+  var morning = along_a_road([Child { ..child("Mia", 2), from: 1 }, ivy])
+  morning.house.adults = [Adult { name: "Ann", cars: [0], free_from: 0, back_by: 1439 }]
+  stops: List<OldStop> = [
+    OldStop { child: 0, is_pickup: true, time: on },
+    OldStop { child: 0, is_pickup: false, time: off },
+  ]
+
+  OldModule.plan.answer_next([OldRun { adult: 0, car: 0, stops }])
+  expect OldPlan.of(morning).faults == [:left_alone(1, alone)]
 }
 
 // The models below have their own, so that they share nothing with the code that they check.

@@ -19,9 +19,7 @@ pub fn make_plan(morning: Morning, rounds: Size) -> Plan {
   }
 
   (routes, times) = within_limits(morning, rounds, ignoring_limits)
-  for at, route in routes {
-    stops.add_run(edit proposal, morning, route.crew, route.order, times[at], route.seats)
-  }
+  for at, route in routes { stops.add_run(edit proposal, morning, route, times[at]) }
 
   plan = Plan.checked(morning, proposal) else panic("the search proposed a plan that breaks a rule")
   for who, ride in plan.rides {
