@@ -1,23 +1,15 @@
 #!/usr/bin/env python3
 """Runs $PROGRAM on far more children than two cars can take, and holds the page that it prints
 against the file that it was given. That covers reading and printing, which the proofs don't."""
-import json
-import os
 import random
 import re
-import subprocess
+
+from helpers import clock, driver, read_runs, run, scattered_places, two_cars
 
 rng = random.Random(1)
 adults = ["Ann", "Bob", "Cy"]
 seats = {f"s{n}": fits for n, fits in enumerate([["belt"], ["booster", "belt"], ["toddler", "booster"]] * 2)}
-places = [
-    {"name": f"P{n}", "latitude": 52.6 + rng.uniform(-0.03, 0.03), "longitude": rng.uniform(-0.05, 0.05)}
-    for n in range(15)
-]
-
-
-def clock(minute):
-    return f"{minute // 60:02}:{minute % 60:02}"
+places = scattered_places(rng, 15, (52.57, 52.63), (-0.05, 0.05))
 
 
 def make_child(name):
@@ -31,36 +23,29 @@ def make_child(name):
 
 children = {f"K{n}": make_child(f"K{n}") for n in range(40)}
 siblings = [[f"K{n}", f"K{n + 1}"] for n in range(0, 40, 4)]
-with open("crowded.json", "w") as file:
-    json.dump({
-        "home": "P0", "places": places, "children": list(children.values()), "travel_together": siblings,
-        "cars": [{"name": car, "seats": [{"name": s, "fits": fits} for s, fits in seats.items()]} for car in "XY"],
-        "adults": [{"name": a, "cars": ["X", "Y"], "free_from": "07:00", "back_by": "10:00"} for a in adults],
-    }, file)
+page = run({
+    "home": "P0", "places": places, "children": list(children.values()), "travel_together": siblings,
+    "cars": two_cars(seats), "adults": [driver(name) for name in adults],
+}, exit_codes=[1])
 
-ran = subprocess.run([os.environ["PROGRAM"], "crowded.json"], capture_output=True, text=True)
-assert ran.returncode == 1, ran.stderr
+driver_of = {}
+for adult, rows in read_runs(page).items():
+    aboard = {}
+    for row in rows:
+        if pickup := re.match(r"Pick up (\w+) \(seat: (\w+)\)", row.job):
+            child, seat = children[pickup[1]], pickup[2]
+            assert child["name"] not in driver_of and row.place == "P0" and clock(row.time) >= child["ready_at"], row
+            assert adult in child["drivers"] and child["seat"] in seats[seat], row
+            assert all(seat != taken for taken, _ in aboard.values()), row
+            driver_of[child["name"]], aboard[child["name"]] = adult, (seat, row.time)
+        if drop_off := re.match(r"Drop off (\w+)", row.job):
+            child, minutes = children[drop_off[1]], row.time - aboard.pop(drop_off[1])[1]
+            assert row.place == child["to"] and child["gate_opens"] <= clock(row.time) <= child["due_by"], row
+            assert minutes <= child["ride_limit_minutes"], row
+            assert re.search(rf"{child['name']}'s ride +(\d+|no ride) +{minutes} ", page), row
+    assert not aboard, adult
 
-driver_of, aboard = {}, {}
-for line in ran.stdout.splitlines():
-    if heading := re.match(r"(\w+), in ", line):
-        assert not aboard
-        driver = heading[1]
-    if stop := re.match(r"  (\d\d):(\d\d)  (\w+)", line):
-        now, here = int(stop[1]) * 60 + int(stop[2]), stop[3]
-    if pickup := re.search(r"Pick up (\w+) \(seat: (\w+)\)", line):
-        child, seat = children[pickup[1]], pickup[2]
-        assert child["name"] not in driver_of and here == "P0" and clock(now) >= child["ready_at"], line
-        assert driver in child["drivers"] and child["seat"] in seats[seat], line
-        assert all(seat != taken for taken, _ in aboard.values()), line
-        driver_of[child["name"]], aboard[child["name"]] = driver, (seat, now)
-    if drop_off := re.search(r"Drop off (\w+)", line):
-        child, minutes = children[drop_off[1]], now - aboard.pop(drop_off[1])[1]
-        assert here == child["to"] and child["gate_opens"] <= clock(now) <= child["due_by"], line
-        assert minutes <= child["ride_limit_minutes"], line
-        assert re.search(rf"{child['name']}'s ride +(\d+|no ride) +{minutes} ", ran.stdout), line
-
-unarranged = re.findall(r"(\w+) has no ride", ran.stdout)
-assert not aboard and sorted([*driver_of, *unarranged]) == sorted(children)
+unarranged = re.findall(r"(\w+) has no ride", page)
+assert sorted([*driver_of, *unarranged]) == sorted(children)
 assert all(driver_of.get(first) == driver_of.get(second) for first, second in siblings)
 assert len(driver_of) > 2 * len(seats), "more than one load for each car should fit"

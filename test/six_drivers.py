@@ -1,23 +1,18 @@
 #!/usr/bin/env python3
 """Runs $PROGRAM on mornings with six approved drivers, and holds it to the time that each may take."""
 import json
-import os
 import pathlib
 import random
 import re
-import subprocess
+
+from helpers import belts, run, scattered_places, two_cars
 
 examples = pathlib.Path(__file__).parent.parent / "examples"
 example = json.loads((examples / "six_drivers.json").read_text())
 
 
-def run(household, seconds):
-    with open("household.json", "w") as file:
-        json.dump(household, file)
-
-    ran = subprocess.run([os.environ["PROGRAM"], "household.json"], capture_output=True, text=True, timeout=seconds)
-    assert ran.returncode in (0, 1), ran.stderr
-    return ran.stdout
+def page_within(seconds, household):
+    return run(household, exit_codes=[0, 1], seconds=seconds)
 
 
 def outcome(page):
@@ -29,7 +24,7 @@ def at_one_school(groups, seats):
     names = [[f"K{group}.{n}" for n in range(size)] for group, size in enumerate(groups)]
     return {
         **example,
-        "cars": [{"name": car, "seats": [{"name": f"s{n}", "fits": ["belt"]} for n in range(seats)]} for car in "XY"],
+        "cars": two_cars(belts(seats)),
         "adults": [{**adult, "cars": ["X", "Y"]} for adult in example["adults"]],
         "children": [{**example["children"][0], "name": name, "seat": "belt"} for group in names for name in group],
         "travel_together": [group for group in names if len(group) > 1],
@@ -39,10 +34,7 @@ def at_one_school(groups, seats):
 def drawn(seed, groups, seats, school_count, has_limits):
     """No two adults have the same hours, so no way of sharing out the cars stands for another."""
     rng, household = random.Random(seed), at_one_school(groups, seats)
-    schools = [
-        {"name": f"P{n}", "latitude": rng.uniform(52.61, 52.63), "longitude": rng.uniform(-1.14, -1.11)}
-        for n in range(school_count)
-    ]
+    schools = scattered_places(rng, school_count, (52.61, 52.63), (-1.14, -1.11))
     household["places"] = [example["places"][0], *schools]
     for n, adult in enumerate(household["adults"]):
         adult["free_from"] = f"07:{10 + n}"
@@ -57,12 +49,12 @@ def drawn(seed, groups, seats, school_count, has_limits):
     return household
 
 
-assert run(example, 3) == (examples / "six_drivers.out").read_text()
-assert outcome(run(at_one_school([6, 4], 6), 10)) == (10, 40)
+assert page_within(3, example) == (examples / "six_drivers.out").read_text()
+assert outcome(page_within(10, at_one_school([6, 4], 6))) == (10, 40)
 
 twelve = at_one_school([12], 12)
 twelve["children"][0].update(gate_opens="08:10", due_by="08:25")
-assert outcome(run(twelve, 30)) == (12, 20)
+assert outcome(page_within(30, twelve)) == (12, 20)
 
 # The sizes that README.md gives times for, with room for a busy machine. The outcomes are those of a
 # search that timed and seated every opening in every round, so a quicker one can't be a worse one.
@@ -76,5 +68,5 @@ for seed, (groups, seats, school_count, has_limits, seconds, expected) in enumer
     ([2, 2] + [1] * 8, 4, 4, True, 20, (1, 20)),
     ([12], 12, 1, False, 30, (12, 12)),
 ]):
-    page = run(drawn(seed, groups, seats, school_count, has_limits), seconds)
+    page = page_within(seconds, drawn(seed, groups, seats, school_count, has_limits))
     assert outcome(page) == expected, (seed, page)
