@@ -35,7 +35,7 @@ None.
 - A ride lasts from its pickup's time to its drop-off's, so it includes the stop for getting in.
   Driving time leaves out stops and waits.
 - Each trip ends as early as it can, which leaves room for traffic. Within that, children are
-  picked up as late as they can be.
+  picked up as late as they can be. Both give way to a limit on time alone.
 - Seats are offered in the order that the file lists them. In either plan, those who get out at one
   place and minute free their seats for those who get in.
 - Siblings who could go together are told that they were crowded out, even if one couldn't go alone.
@@ -75,4 +75,6 @@ None.
   cars or siblings. The file's mistakes are reported before a wrong `--off`, even in the entry of a
   child who's off. Of several wrong names, the first is given.
 - `"home_alone_minutes": null` means no limit, as `"from": null` means home.
+- "Off school today" comes first, or just after NOT ARRANGED, and has its names in the file's order.
+  Those children have no row in the comparison.
 - A number that's followed by "minutes" has a comma from 1,000 up. Other numbers have none.

@@ -138,7 +138,7 @@ Turkish dotted and dotless i don't match in other capitals, so `--off ipek` does
 such a name as the file has it.
 
 ### Running times
-These times are for up to six adults who may all drive. Two adults are much quicker.
+These times are for up to six adults who may all drive. It's much quicker with two.
 - Five children take a moment. Twelve usually take a few seconds, or ten if most are siblings. Twelve
   siblings who all go from home to one school, in one load, take a moment too.
 - Where a limit on time alone changes who goes with whom, five children take a second or two at most.
@@ -164,10 +164,10 @@ the children off who were named. The page names every missing ride and every chi
 timed drive is slow, it names every drive of the runs that wasn't timed. The new plan's driving, ride
 times and time alone are added up correctly.
 
-**Treat the rest as only tested.** That includes how good the plan is, that nobody is left out who would
-fit, the reason that's given for a missing ride, the old plan's figures and faults, and the Python
-module. It also includes printing the runs and the figures. The tests follow printed pages as a driver
-would, and compare the search with trying every plan in small households.
+**Treat the rest as only tested,** since at most some of its cases are proved. That includes how good the
+plan is, that nobody is left out who would fit, the reason for a missing ride, the old plan's figures
+and faults, the Python module, and the printing of the runs and figures. The tests follow printed pages
+as a driver would, and compare the search with trying every plan in small households.
 
 To run the proofs and the tests, use `stet prove` and `stet test --scripts`. [NOTES.md](NOTES.md) has the
 rules that a change must keep.
